@@ -1,0 +1,63 @@
+// Samples and slow, plain models that several modules' tests share.
+import random
+import ./dancers { Dancer, across_from, everyone }
+import ./wishes { Arrangement, Wishes }
+
+// Few enough couples to try every arrangement.
+pub type FewCouples = Int where 1 <= it <= 5
+
+// Reads lists of initials, such as "NO AB ON BA", in the order Ada, Ned, Ben, Ola and so on.
+pub fn wishes_from(initials: Str) -> Wishes {
+  Wishes { lists: initials.words().map(word => word.bytes.map(dancer_with_initial)) }
+}
+
+pub fn dancer_with_initial(initial: u8) -> Dancer {
+  if initial < 'N' { 2 * Int(initial - 'A') } else { 2 * Int(initial - 'N') + 1 }
+}
+
+pub fn shuffled_wishes(couples: Int, seed: Int) -> Wishes {
+  var rng = random.new(seed)
+  var lists = everyone(2 * couples).map(owner => across_from(owner, 2 * couples))
+  for edit list in lists { rng.shuffle(edit list) }
+  Wishes { lists }
+}
+
+pub fn permutations(items: [Dancer]) -> List<List<Dancer>> {
+  if items.is_empty() { return [[]] }
+  items.flat_map(first => {
+    permutations(items.filter(item => item != first)).map(rest => [first] + rest)
+  })
+}
+
+// Every way to pair the dancers, whether it's stable or not.
+pub fn every_arrangement(count: Int) -> List<Arrangement> {
+  permutations(across_from(0, count)).map(followers => {
+    var partners = everyone(count)
+    for index, follower in followers {
+      partners[2 * index] = follower
+      partners[follower] = 2 * index
+    }
+
+    partners
+  })
+}
+
+// Whether the first dancer's list reaches the second before it reaches the first one's partner.
+pub fn longs_for(lists: [List<Dancer>], partners: [Dancer], dancer: Dancer, other: Dancer) -> Bool {
+  for listed in lists[dancer] {
+    if listed == partners[dancer] { return false }
+    if listed == other { return true }
+  }
+
+  false
+}
+
+pub fn nobody_leaves(lists: [List<Dancer>], partners: [Dancer]) -> Bool {
+  everyone(lists.size).all(a => {
+    lists[a].all(b => not (longs_for(lists, partners, a, b) and longs_for(lists, partners, b, a)))
+  })
+}
+
+pub fn stable_by_trying_all(lists: [List<Dancer>]) -> List<Arrangement> {
+  every_arrangement(lists.size).filter(partners => nobody_leaves(lists, partners))
+}
