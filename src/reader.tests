@@ -1,0 +1,100 @@
+// A doubting student, who has only the printed text. It finds the answers by trying everything, and
+// checks each sentence of the key. It calls none of the code that makes or solves puzzles.
+import ./dancers { Dancer, everyone }
+import ./helpers { dancer_with_initial, stable_by_trying_all }
+
+pub fn between(text: Str, start: Str, end: Str) -> Text {
+  (_, some(rest)) = text.cut_text(start) else panic("expected '{start}' in '{text}'")
+  (inside, some(_)) = rest.cut_text(end) else panic("expected '{end}' in '{rest}'")
+  inside
+}
+
+pub fn has_sweethearts(lists: [List<Dancer>]) -> Bool {
+  everyone(lists.size).any(dancer => lists[lists[dancer][0]][0] == dancer)
+}
+
+fn named(word: Str) -> Dancer { dancer_with_initial(word[0]) }
+
+// The rows of the tables in this text, by dancer. A blank is none.
+fn read_rows(text: Str) -> List<List<Dancer?>> {
+  lines = text.lines().filter(line => line.starts_with("  ")).map(line => line.words().list())
+  lines.sorted_by(words => named(words[0])).map(words => words[1..].map(read_cell))
+}
+
+fn read_cell(word: Str) -> Dancer? {
+  if word.starts_with("_") { none } else { named(word) }
+}
+
+fn read_lists(text: Str) -> List<List<Dancer>> {
+  read_rows(text).map(row => row.map(cell => cell else panic("expected no blanks")))
+}
+
+// Reads "Ada & Ned, Ben & Ola".
+fn read_couples(text: Str) -> List<Dancer> {
+  couples = text.split_text(", ").map(couple => couple.split_text(" & ").map(named))
+  var partners = List.filled(2 * couples.size, Dancer(0))
+  for couple in couples {
+    partners[couple[0]] = couple[1]
+    partners[couple[1]] = couple[0]
+  }
+
+  partners
+}
+
+// The key's steps, without their numbers.
+fn read_steps(text: Str) -> List<Text> {
+  var steps = List<Text>()
+  for line in text.lines() {
+    if line.strip_prefix("{steps.size + 1}. ") is some(step) { steps.push(step) }
+  }
+
+  steps
+}
+
+// The indexes of the steps that a sentence cites, as in "(steps 1, 4–6)".
+fn read_citations(sentence: Str) -> List<Int> {
+  if not sentence.contains("(step") { return [] }
+  between(sentence, "(step", ")").trim_chars("s").split_text(",").list().flat_map(part => {
+    ends = part.trim().split_text("–").map(digits => digits.to_int() else panic("not a step"))
+    List.filled_by(ends[ends.size - 1] - ends[0] + 1, offset => ends[0] + offset - 1)
+  })
+}
+
+fn place(list: [Dancer], dancer: Dancer) -> Int { list.find(dancer) else panic("isn't listed") }
+
+fn pair(a: Dancer, b: Dancer) -> (Dancer, Dancer) { (min(a, b), max(a, b)) }
+
+// Checks a puzzle that asks for the couples, and its key. Returns the lists.
+pub fn check_pairs_puzzle(printed: Str) -> List<List<Dancer>> {
+  lists = read_lists(printed)
+  answer = read_couples(between(printed, "Answer: ", "\n"))
+  expect stable_by_trying_all(lists) == [answer]
+
+  var struck = List<(Dancer, Dancer)>()
+  for step in read_steps(printed) {
+    words = step.words().list()
+    courted = named(between(step, ", so ", " would"))
+    rival = named(between(step, "would leave ", " for"))
+    suitor = named(between(step, " for ", "."))
+    expect pair(named(words[1]), named(words[3])) == pair(courted, rival)
+    expect answer[courted] != rival and not struck.has(pair(courted, rival))
+    expect place(lists[courted], suitor) < place(lists[courted], rival)
+
+    cited = read_citations(step).map(index => struck[index])
+    expect step.contains("first choice") == cited.is_empty()
+    expect lists[suitor].first_where(other => not cited.has(pair(suitor, other))) == courted
+    expect named(words[4]) == courted and named(words[6]) == suitor
+    if step.contains("each other's") {
+      expect lists[courted].first_where(other => not cited.has(pair(courted, other))) == suitor
+    } else {
+      expect named(between(step, "ranks ", " above")) == suitor
+      expect named(between(step, "above ", ",")) == rival
+    }
+
+    struck.push(pair(courted, rival))
+  }
+
+  couples = lists.size / 2
+  expect struck.size == couples * (couples - 1)
+  lists
+}

@@ -1,0 +1,97 @@
+// The words of a puzzle and its key, which are the same in text and in pictures.
+import ./dancers { Side, name }
+import ./pairs
+import ./puzzle { Recipe }
+import ./wishes { Arrangement }
+
+pub const title = "Partners Who Will Stay"
+
+pub const stability = "Each dancer ranks possible partners, best first. An arrangement is stable if no two dancers would both rather have each other than the partners they were given."
+
+pub const pairs_task = "Give every dancer one partner from the other side, so that the arrangement is stable. There is exactly one way."
+
+// One step of a key: what it strikes out, and why.
+pub data Explanation { verdict: Text, reason: Text }
+
+// This has all that's needed to make the puzzle again.
+pub fn caption(recipe: Recipe) -> Text {
+  "{recipe.level.name}, {recipe.couples} couples, seed {recipe.seed}"
+}
+
+// A place in a list, counted from 0. No list is long enough to need "21st".
+pub table ordinal(place: Int) -> Text {
+  0    => "1st"
+  1    => "2nd"
+  2    => "3rd"
+  else => "{place + 1}th"
+}
+
+pub fn couples(partners: Arrangement) -> List<Text> {
+  Side.leaders.members(partners.size).map(leader => "{name(leader)} & {name(partners[leader])}")
+}
+
+pub fn explain_pair(step: pairs.Step) -> Explanation {
+  suitor = name(step.suitor)
+  courted = name(step.courted)
+  rival = name(step.rival)
+  choice = if step.cited.is_empty() {
+    "first choice"
+  } else {
+    "best choice left ({citation(step.cited)})"
+  }
+
+  premise = match step.reason {
+    :mutual => "{courted} and {suitor} are each other's {choice}"
+    :outranked => "{courted} is {suitor}'s {choice} and ranks {suitor} above {rival}"
+  }
+
+  (leader, follower) = if dancers.side_of(step.courted) == :leaders {
+    (courted, rival)
+  } else {
+    (rival, courted)
+  }
+
+  Explanation {
+    verdict: "Not {leader} & {follower}.",
+    reason: "{premise}, so {courted} would leave {rival} for {suitor}.",
+  }
+}
+
+// Names steps by their numbers, given their indexes in order. Three or more in a row become a
+// range.
+fn citation(indexes: [Size]) -> Text {
+  var parts = List<Text>(), start = 0
+  for at, index in indexes {
+    if indexes.get(at + 1) == index + 1 { continue }
+    if at - start >= 2 {
+      parts.push("{indexes[start] + 1}–{index + 1}")
+    } else {
+      for single in indexes[start..=at] { parts.push("{single + 1}") }
+    }
+
+    start = at + 1
+  }
+
+  "{if indexes.size == 1 { "step" } else { "steps" }} {parts.join(", ")}"
+}
+
+expect citation([4]) == "step 5"
+expect citation([0, 1, 3, 4, 5, 9]) == "steps 1, 2, 4–6, 10"
+
+// Breaks text at spaces into lines of at most `width` characters.
+pub fn wrap(text: Str, width: Int) -> List<Text> {
+  var lines = List<Text>(), line = ""
+  for word in text.words() {
+    if line.is_empty() {
+      line = word
+    } else if line.char_count() + 1 + word.char_count() <= width {
+      line.add(" {word}")
+    } else {
+      lines.push(replace(edit line, word))
+    }
+  }
+
+  lines + [line]
+}
+
+expect wrap("one two three four", 7) == ["one two", "three", "four"]
