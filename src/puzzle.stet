@@ -10,6 +10,21 @@ pub fn make(recipe: Recipe) -> pairs.Solution uses nothing {
   claim if recipe.level == :hard { has_no_sweethearts(result.wishes) }
 
   var rng = random.new(recipe.seed)
-  wishes = invent.invent(recipe.couples, recipe.level, edit rng)
-  pairs.solve(wishes) else panic("striking out pairs solves any lists that have one answer")
+  loop {
+    wishes = invent.invent(recipe.couples, recipe.level, edit rng)
+    solution =
+      pairs.solve(wishes) else panic("striking out pairs solves lists that have one answer")
+    if recipe.level != :hard or resists(solution) { return solution }
+  }
+}
+
+// Lists with no sweethearts may still collapse after a strike or two, which wouldn't feel hard.
+fn resists(solution: pairs.Solution) -> Bool {
+  solution.steps.count(step => step.reason == :outranked) >= solution.wishes.count() * 3 / 4
+}
+
+test "a hard key needs the harder reason at least three times for every two couples" {
+  couples = Couples(each(4, 6, 8))
+  solution = make(Recipe { level: :hard, couples, seed: each(0..10) })
+  expect 2 * solution.steps.count(step => step.reason == :outranked) >= 3 * couples
 }
