@@ -61,3 +61,32 @@ pub fn nobody_leaves(lists: [List<Dancer>], partners: [Dancer]) -> Bool {
 pub fn stable_by_trying_all(lists: [List<Dancer>]) -> List<Arrangement> {
   every_arrangement(lists.size).filter(partners => nobody_leaves(lists, partners))
 }
+
+// Every way to fill in the blanks that leaves the couples stable. It fills in one list at a time,
+// and gives up on a guess as soon as two dancers whose lists are done would leave together.
+pub fn fillings_by_trying_all(
+  rows: [List<Dancer?>],
+  partners: [Dancer],
+) -> List<List<List<Dancer>>> {
+  var guesses: List<List<List<Dancer>>> = [[]]
+  for owner, row in rows {
+    missing = across_from(owner, rows.size).filter(other => not row.has(other))
+    lists = permutations(missing).map(names => with_blanks_filled(row, names))
+    guesses = guesses.flat_map(done => lists.map(list => done + [list])).filter(done => {
+      everyone(done.size).all(other => {
+        not (longs_for(done, partners, owner, other) and longs_for(done, partners, other, owner))
+      })
+    })
+  }
+
+  guesses
+}
+
+pub fn with_blanks_filled(row: [Dancer?], names: [Dancer]) -> List<Dancer> {
+  var unused = names.reversed(), list = List<Dancer>()
+  for cell in row {
+    list.push(cell else unused.pop() else panic("too few names"))
+  }
+
+  list
+}

@@ -1,0 +1,53 @@
+import random
+import ./arrangements
+import ./helpers { dancer_with_initial, fillings_by_trying_all, shuffled_wishes }
+
+// Reads rows of initials with _ for a blank, for Ada, Ned, Ben and so on. Ada is with Ned, Ben is
+// with Ola, and Cal is with Pia.
+fn clues_from(initials: Str) -> Clues {
+  rows: List<Row> = initials.words().map(word => word.bytes.map(cell_from))
+  Clues { rows, partners: [1, 0, 3, 2, 5, 4] }
+}
+
+fn cell_from(initial: u8) -> Dancer? {
+  if initial == '_' { none } else { dancer_with_initial(initial) }
+}
+
+test "one filled list settles the next" {
+  // Ada wants Ola, so Ola wants Cal, so Cal doesn't want Ola.
+  solution = solve(clues_from("ONP ABC OPN _B_ _P_ CAB")) else panic("there's one answer")
+  expect solution.steps == [
+    Step { dancer: 3, place: 0, suitor: 0, cited: none },
+    Step { dancer: 4, place: 0, suitor: 3, cited: 0 },
+  ]
+  expect solution.answer.lists[3] == [4, 2, 0] and solution.answer.lists[4] == [1, 5, 3]
+  expect solution.longest_chain() == 2
+}
+
+test "clues that have no answer, or several, aren't solved" {
+  nobody_wants_ola = "NOP ABC OPN _B_ PNO CAB"
+  both_want_ola = "ONP ABC OPN _B_ OPN CAB"
+  three_blanks = "ONP ABC OPN ___ PNO CAB"
+  listed_twice = "ONP ABC OPN _B_ PPO CAB"
+  expect solve(clues_from(each(nobody_wants_ola, both_want_ola, three_blanks, listed_twice)))
+    is none
+}
+
+test "an answer is the only one that trying every filling finds" {
+  var solved = 0
+  for seed in 0..1000 {
+    var rng = random.new(seed + 1000)
+    sample = shuffled_wishes(4, seed)
+    partners = arrangements.all_stable(sample)[0]
+    var rows: List<Row> = sample.lists.map(list => list.map(dancer => some(dancer)))
+    for dancer in rng.sample(dancers.everyone(8), 2) {
+      for place in rng.sample([0, 1, 2, 3], 2) { rows[dancer][place] = none }
+    }
+
+    solution = solve(Clues { rows, partners }) else continue
+    expect fillings_by_trying_all(rows, partners) == [solution.answer.lists]
+    solved += 1
+  }
+
+  expect solved >= 10
+}
