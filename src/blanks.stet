@@ -67,7 +67,7 @@ fn build_on(
   goal: Goal,
   edit rng: Rng,
 ) -> rankings.Solution? {
-  var clues = Clues { rows: wishes.lists.map(list => list.map(listed => some(listed))), partners }
+  var clues = Clues { rows: rankings.rows_of(wishes), partners }
   for link in 1..chain.size {
     upper = chain.get(link + 1) else random_upper(wishes, partners, chain[link], edit rng)
     clues = with_blanks(clues, chain[link], [upper, chain[link - 1]])

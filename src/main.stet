@@ -3,10 +3,11 @@ import cli
 import io
 import ./invent { Couples, Level }
 import ./plain_text
-import ./puzzle { Recipe }
+import ./puzzle { Kind, Recipe }
 
 // Makes a puzzle about stable pairing that has exactly one answer.
 data Options {
+  kind: Kind = :pairs,     // what the reader has to find
   level: Level = :medium,  // how hard it is
   couples: Couples = 5,    // how many couples are at the dance
   seed: Int?,              // makes the same puzzle again; without it, each run makes a new one
@@ -14,7 +15,7 @@ data Options {
 }
 
 Options is cli.Cli {
-  level as "--level", couples as "--couples N", seed as "--seed N"
+  kind as "--kind", level as "--level", couples as "--couples N", seed as "--seed N"
 }
 
 // A fresh seed is short enough to copy from a printed sheet.
@@ -22,9 +23,9 @@ const fresh_seeds = 1_000_000
 
 fn run(options: Options) {
   seed = options.seed else Random.below(fresh_seeds)
-  recipe = Recipe { level: options.level, couples: options.couples, seed }
+  recipe = Recipe { kind: options.kind, level: options.level, couples: options.couples, seed }
   made = puzzle.make(recipe)
-  io.write_stdout(plain_text.sheet(recipe, made.wishes))
+  io.write_stdout(plain_text.sheet(recipe, made.sheet()))
   if options.key { io.write_stdout("\n{plain_text.key(made)}") }
 }
 

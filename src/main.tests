@@ -7,13 +7,19 @@ fn with_tool(scene: fn()) { scenarios.run(main, autostart: false, scene) }
 type CheckableCouples = Int where 4 <= it <= 6
 
 test "a printed puzzle has one answer, and every sentence of its key is true" (
+  kind: Kind,
   level: Level,
   couples: CheckableCouples,
   seed: Int,
 ) with scenarios {
   with_tool(() => {
-    printed = run_command("--level {level.name} --couples {couples} --seed {seed} --key").stdout
-    lists = reader.check_pairs_puzzle(printed)
+    options = "--kind {kind.name} --level {level.name} --couples {couples} --seed {seed}"
+    printed = run_command("{options} --key").stdout
+    lists = match kind {
+      :pairs => reader.check_pairs_puzzle(printed)
+      :rankings => reader.check_rankings_puzzle(printed)
+    }
+
     expect lists.size == 2 * couples
     if level == :hard { expect not reader.has_sweethearts(lists) }
   })
@@ -21,10 +27,11 @@ test "a printed puzzle has one answer, and every sentence of its key is true" (
 
 test "the seed on a sheet makes the same puzzle again, with its key" with scenarios {
   with_tool(() => {
-    sheet = run_command("").stdout
+    kind = each(Kind.all).name
+    sheet = run_command("--kind {kind}").stdout
     expect not sheet.contains("Answer")
     seed = reader.between(sheet, "seed ", ")")
-    expect run_command("--seed {seed} --key").stdout.starts_with("{sheet}\nKey\n")
+    expect run_command("--kind {kind} --seed {seed} --key").stdout.starts_with("{sheet}\nKey\n")
   })
 }
 

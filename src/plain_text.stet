@@ -1,36 +1,46 @@
 // A puzzle and its key as text for a terminal.
 import ./dancers { Side, name }
-import ./pairs
-import ./puzzle { Recipe }
-import ./wishes { Wishes }
+import ./puzzle { Puzzle, Recipe, Sheet }
+import ./rankings { Row }
+import ./wishes { Arrangement }
 import ./wording
 
 const line_width = 80
 
-pub fn sheet(recipe: Recipe, wishes: Wishes) -> Text {
+pub fn sheet(recipe: Recipe, given: Sheet) -> Text {
   var blocks: List<Text> = [
     "{wording.title} ({wording.caption(recipe)})",
-    wording.wrap("{wording.stability} {wording.pairs_task}", line_width).join("\n"),
+    wording.wrap("{wording.stability} {wording.task(recipe.kind)}", line_width).join("\n"),
+    tables(given.rows),
   ]
-  for side in Side.all { blocks.push(table_of(side, wishes)) }
+  if given.partners is some(partners) { blocks.push("Couples: {couples(partners)}") }
   blocks.join("\n\n") + "\n"
 }
 
-pub fn key(solution: pairs.Solution) -> Text {
-  var text = "Key\n\n"
-  for index, step in solution.steps {
-    explanation = wording.explain_pair(step)
-    text.add("{index + 1}. {explanation.verdict} {explanation.reason}\n")
+pub fn key(made: Puzzle) -> Text {
+  var steps = ""
+  for index, explanation in wording.explanations(made) {
+    steps.add("{index + 1}. {explanation.verdict} {explanation.reason}\n")
   }
 
-  text + "\nAnswer: {wording.couples(solution.answer).join(", ")}\n"
+  answer = match made {
+    :pairs(solution) => "Answer: {couples(solution.answer)}"
+    :rankings(solution) => "Answer:\n\n{tables(rankings.rows_of(solution.answer))}"
+  }
+
+  "Key\n\n{steps}\n{answer}\n"
 }
 
-fn table_of(side: Side, wishes: Wishes) -> Text {
-  places = List.filled_by(wishes.count() / 2, wording.ordinal)
+fn couples(partners: Arrangement) -> Text { wording.couples(partners).join(", ") }
+
+fn tables(rows: [Row]) -> Text { Side.all.map(side => table_of(side, rows)).join("\n\n") }
+
+fn table_of(side: Side, rows: [Row]) -> Text {
+  places = List.filled_by(rows.size / 2, wording.ordinal)
   var lines: List<Text> = [table_line(side.title, places)]
-  for dancer in side.members(wishes.count()) {
-    lines.push(table_line("  {name(dancer)}:", wishes.lists[dancer].map(name)))
+  for dancer in side.members(rows.size) {
+    cells = rows[dancer].map(cell => cell.map(name) else "___")
+    lines.push(table_line("  {name(dancer)}:", cells))
   }
 
   lines.join("\n")

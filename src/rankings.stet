@@ -8,6 +8,11 @@ import ./wishes {
 // A wish list as it's printed. A blank is none.
 pub type Row = List<Dancer?>
 
+// The lists with nothing blanked out.
+pub fn rows_of(wishes: Wishes) -> List<Row> {
+  wishes.lists.map(list => list.map(listed => some(listed)))
+}
+
 // All that the reader is given: each dancer's row, and the couples of a stable arrangement.
 pub data Clues { rows: List<Row>, partners: Arrangement }
   where rows.size == partners.size <= max_dancers, every partner in partners { partner < rows.size }

@@ -39,7 +39,7 @@ test "an answer is the only one that trying every filling finds" {
     var rng = random.new(seed + 1000)
     sample = shuffled_wishes(4, seed)
     partners = arrangements.all_stable(sample)[0]
-    var rows: List<Row> = sample.lists.map(list => list.map(dancer => some(dancer)))
+    var rows = rows_of(sample)
     for dancer in rng.sample(dancers.everyone(8), 2) {
       for place in rng.sample([0, 1, 2, 3], 2) { rows[dancer][place] = none }
     }

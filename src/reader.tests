@@ -1,7 +1,7 @@
 // A doubting student, who has only the printed text. It finds the answers by trying everything, and
 // checks each sentence of the key. It calls none of the code that makes or solves puzzles.
 import ./dancers { Dancer, everyone }
-import ./helpers { dancer_with_initial, stable_by_trying_all }
+import ./helpers { dancer_with_initial, fillings_by_trying_all, stable_by_trying_all }
 
 pub fn between(text: Str, start: Str, end: Str) -> Text {
   (_, some(rest)) = text.cut_text(start) else panic("expected '{start}' in '{text}'")
@@ -96,5 +96,51 @@ pub fn check_pairs_puzzle(printed: Str) -> List<List<Dancer>> {
 
   couples = lists.size / 2
   expect struck.size == couples * (couples - 1)
+  lists
+}
+
+// Reads "3rd" as place 2.
+fn read_place(word: Str) -> Int {
+  (word.trim_chars(ordinal_endings).to_int() else panic("not a place")) - 1
+}
+
+const ordinal_endings = ascii_set("stndrh.,")
+
+// Checks a puzzle that asks for the blanked-out rankings, and its key. Returns the filled lists.
+pub fn check_rankings_puzzle(printed: Str) -> List<List<Dancer>> {
+  (sheet, some(key)) = printed.cut_text("\nKey\n") else panic("expected a key")
+  rows = read_rows(sheet)
+  partners = read_couples(between(sheet, "Couples: ", "\n"))
+  lists = read_lists(key)
+  expect fillings_by_trying_all(rows, partners) == [lists]
+  expect stable_by_trying_all(lists) == [partners]
+
+  var penciled = copy rows, settled = List<Dancer>()
+  for step in read_steps(key) {
+    [verdict, premise, danger, outcome] =
+      step.split_text(". ").map(part => part.words().list()) else panic("expected four sentences")
+    (suitor, dancer, upper) = (named(verdict[0]), named(verdict[2]), read_place(verdict[3]))
+
+    // "Ada ranks Ola above Ned": both names are printed, or were written in by the cited step.
+    is_cited = read_citations(step).map(index => settled[index]).has(suitor)
+    known = (if is_cited { penciled[suitor] } else { rows[suitor] }).filter_map(cell => cell)
+    expect [0, 2, 4].map(at => named(premise[at])) == [suitor, dancer, partners[suitor]]
+    expect place(known, dancer) < place(known, partners[suitor])
+
+    // "If Ola ranked Ada 1st, above Ben": Ben isn't printed any higher, and there's no higher
+    // blank.
+    expect [1, 3, 6].map(at => named(danger[at])) == [dancer, suitor, partners[dancer]]
+    expect read_place(danger[4]) == upper and penciled[dancer].find(none) == upper
+    expect not rows[dancer].has(suitor) and not rows[dancer][..upper].has(partners[dancer])
+
+    // "So Ola ranks Cal 1st and Ada 3rd": those are her only two blanks.
+    expect named(outcome[1]) == dancer and named(outcome[6]) == suitor
+    expect read_place(outcome[4]) == upper and rows[dancer].count(cell => cell is none) == 2
+    penciled[dancer][upper] = named(outcome[3])
+    penciled[dancer][read_place(outcome[7])] = suitor
+    settled.push(dancer)
+  }
+
+  expect not settled.is_empty() and penciled == read_rows(key)
   lists
 }

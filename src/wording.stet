@@ -1,21 +1,25 @@
 // The words of a puzzle and its key, which are the same in text and in pictures.
 import ./dancers { Side, name }
 import ./pairs
-import ./puzzle { Recipe }
-import ./wishes { Arrangement }
+import ./puzzle { Kind, Puzzle, Recipe }
+import ./rankings
+import ./wishes { Arrangement, place_in }
 
 pub const title = "Partners Who Will Stay"
 
 pub const stability = "Each dancer ranks possible partners, best first. An arrangement is stable if no two dancers would both rather have each other than the partners they were given."
 
-pub const pairs_task = "Give every dancer one partner from the other side, so that the arrangement is stable. There is exactly one way."
+pub table task(kind: Kind) -> Str {
+  :pairs    => "Give every dancer one partner from the other side, so that the arrangement is stable. There is exactly one way."
+  :rankings => "The couples shown here are stable. Fill in the blanks, so that each list names everyone on the other side once. There is exactly one way."
+}
 
 // One step of a key: what it strikes out, and why.
 pub data Explanation { verdict: Text, reason: Text }
 
 // This has all that's needed to make the puzzle again.
 pub fn caption(recipe: Recipe) -> Text {
-  "{recipe.level.name}, {recipe.couples} couples, seed {recipe.seed}"
+  "{recipe.kind.name}, {recipe.level.name}, {recipe.couples} couples, seed {recipe.seed}"
 }
 
 // A place in a list, counted from 0. No list is long enough to need "21st".
@@ -30,7 +34,33 @@ pub fn couples(partners: Arrangement) -> List<Text> {
   Side.leaders.members(partners.size).map(leader => "{name(leader)} & {name(partners[leader])}")
 }
 
-pub fn explain_pair(step: pairs.Step) -> Explanation {
+pub fn explanations(made: Puzzle) -> List<Explanation> {
+  match made {
+    :pairs(solution) => solution.steps.map(explain_pair)
+    :rankings(solution) => solution.steps.map(step => explain_blank(solution, step))
+  }
+}
+
+fn explain_blank(solution: rankings.Solution, step: rankings.Step) -> Explanation {
+  dancer = name(step.dancer)
+  suitor = name(step.suitor)
+  partner = name(solution.clues.partners[step.dancer])
+  suitors_partner = name(solution.clues.partners[step.suitor])
+  source = if step.cited is some(index) { " ({citation([index])})" } else { "" }
+  list = solution.answer.lists[step.dancer]
+  upper = ordinal(step.place)
+  lower = ordinal(place_in(list, step.suitor))
+  premise = "{suitor} ranks {dancer} above {suitors_partner}{source}."
+  danger =
+    "If {dancer} ranked {suitor} {upper}, above {partner}, the two would leave their partners."
+  outcome = "So {dancer} ranks {name(list[step.place])} {upper} and {suitor} {lower}."
+  Explanation {
+    verdict: "{suitor} isn't {dancer}'s {upper} choice.",
+    reason: "{premise} {danger} {outcome}",
+  }
+}
+
+fn explain_pair(step: pairs.Step) -> Explanation {
   suitor = name(step.suitor)
   courted = name(step.courted)
   rival = name(step.rival)

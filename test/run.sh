@@ -1,12 +1,19 @@
 #!/bin/sh
-# Makes the largest puzzle of each level with the built program, $PROGRAM.
+# Makes the largest puzzle of each kind and level with the built program, $PROGRAM.
 set -eu
 
-for level in easy medium hard; do
-  "$PROGRAM" --level "$level" --couples 13 --seed 1 --key > first
-  "$PROGRAM" --level "$level" --couples 13 --seed 1 --key > second
+# The arguments are the kind, the level, and the number of steps that the key should have.
+check_largest() {
+  "$PROGRAM" --kind "$1" --level "$2" --couples 13 --seed 1 --key > first
+  "$PROGRAM" --kind "$1" --level "$2" --couples 13 --seed 1 --key > second
   cmp first second
-  # 13 couples leave 156 pairs to strike out.
-  grep -q '^156\. Not ' first
-  grep -q '^Answer: ' first
-done
+  test "$(grep -c '^[0-9]*\. ' first)" = "$3"
+  grep -q '^Answer:' first
+}
+
+check_largest pairs easy 156
+check_largest pairs medium 156
+check_largest pairs hard 156
+check_largest rankings easy 12
+check_largest rankings medium 13
+check_largest rankings hard 19
