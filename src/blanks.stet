@@ -19,9 +19,6 @@ table goal_for(level: Level, couples: Int) -> Goal {
   :hard   | _ => Goal { lists: couples * 3 / 2, chain: couples }
 }
 
-// Some lists have no chain that's long enough, so after this many tries it's better to get others.
-const tries = 50
-
 // Returns none if it finds no blanks in these lists that suit the level.
 pub fn choose(
   wishes: Wishes,
@@ -32,8 +29,10 @@ pub fn choose(
   claim if result is some(solution) { solution.answer == wishes }
 
   goal = goal_for(level, wishes.count() / 2)
-  for _ in 0..tries {
-    chain = random_chain(wishes, partners, goal.chain, edit rng) else continue
+  var starts = everyone(wishes.count())
+  rng.shuffle(edit starts)
+  for start in starts {
+    chain = extended([start], goal.chain, wishes, partners, edit rng) else continue
     solution = build_on(chain, wishes, partners, goal, edit rng) else continue
     if solution.answer != wishes { panic("the lists that were blanked out are an answer") }
     return solution
@@ -48,15 +47,26 @@ fn wanted_by(wishes: Wishes, partners: Arrangement, dancer: Dancer) -> List<Danc
   copy list[..place_in(list, partners[dancer])]
 }
 
-// Returns `links + 1` different dancers who each want the next, or none if it meets a dead end.
-fn random_chain(wishes: Wishes, partners: Arrangement, links: Int, edit rng: Rng) -> List<Dancer>? {
-  var chain: List<Dancer> = [rng.below(wishes.count())]
-  for link in 0..links {
-    unused = wanted_by(wishes, partners, chain[link]).filter(other => not chain.has(other))
-    chain.push(try rng.choice(unused))
+// Adds `links` more dancers to the chain, each wanted by the one before and none of them twice. It
+// tries them in a random order, and backs out of dead ends.
+fn extended(
+  chain: [Dancer],
+  links: Int,
+  wishes: Wishes,
+  partners: Arrangement,
+  edit rng: Rng,
+) -> List<Dancer>? {
+  if links == 0 { return copy chain }
+  var unused =
+    wanted_by(wishes, partners, chain[chain.size - 1]).filter(other => not chain.has(other))
+  rng.shuffle(edit unused)
+  for next in unused {
+    if extended(chain + [next], links - 1, wishes, partners, edit rng) is some(whole) {
+      return whole
+    }
   }
 
-  chain
+  none
 }
 
 // Blanks out the lists along the chain, and then any others that keep the puzzle on its goal.
