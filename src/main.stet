@@ -1,9 +1,10 @@
-// The command line: reads the options, makes one puzzle, and prints it.
+// The command line: reads the options, makes one puzzle, and prints and saves it.
 import cli
 import io
 import ./invent { Couples, Level }
 import ./plain_text
-import ./puzzle { Kind, Recipe }
+import ./puzzle { Kind, Puzzle, Recipe }
+import ./sheet_picture
 
 // Makes a puzzle about stable pairing that has exactly one answer.
 data Options {
@@ -12,10 +13,15 @@ data Options {
   couples: Couples = 5,    // how many couples are at the dance
   seed: Int?,              // makes the same puzzle again; without it, each run makes a new one
   key: Bool,               // print the key after the puzzle
+  out: cli.File?,          // also save pictures in this folder, as SVG
 }
 
 Options is cli.Cli {
-  kind as "--kind", level as "--level", couples as "--couples N", seed as "--seed N"
+  kind as "--kind",
+  level as "--level",
+  couples as "--couples N",
+  seed as "--seed N",
+  out as "--out FOLDER"
 }
 
 // A fresh seed is short enough to copy from a printed sheet.
@@ -25,8 +31,21 @@ fn run(options: Options) {
   seed = options.seed else Random.below(fresh_seeds)
   recipe = Recipe { kind: options.kind, level: options.level, couples: options.couples, seed }
   made = puzzle.make(recipe)
+  if options.out is some(folder) { save_pictures(folder.path(), recipe, made) }
   io.write_stdout(plain_text.sheet(recipe, made.sheet()))
   if options.key { io.write_stdout("\n{plain_text.key(made)}") }
+}
+
+// The files are named for the recipe, so that one puzzle never replaces another.
+fn save_pictures(folder: Path, recipe: Recipe, made: Puzzle) {
+  stem = "{recipe.kind.name}-{recipe.level.name}-{recipe.couples}-seed{recipe.seed}"
+  io.make_folders(folder)
+  save(folder, "{stem}.svg", sheet_picture.draw(recipe, made.sheet()))
+}
+
+fn save(folder: Path, name: Str, picture: Str) {
+  io.save("{folder}/{name}", picture)
+  io.print_error("Saved {name}")
 }
 
 fn main() -> u8 {

@@ -1,5 +1,5 @@
 // These tests run the real main on a simulated machine, and trust nothing but what it prints.
-import server/scenarios { run_command }
+import server/scenarios { read_file, run_command, write_file }
 import ./reader
 
 fn with_tool(scene: fn()) { scenarios.run(main, autostart: false, scene) }
@@ -39,5 +39,31 @@ test "a wrong option is refused" with scenarios {
   with_tool(() => {
     refusal = run_command(each("--couples 3", "--couples 14", "--level silly", "--seed x", "extra"))
     expect refusal.exit_code == 2 and refusal.stdout == "" and refusal.stderr != ""
+  })
+}
+
+test "the drawn sheet shows what the printed one does, and no more" with scenarios {
+  with_tool(() => {
+    (kind, couples) = (each(Kind.all).name, each(4, 7))
+    printed = run_command("--kind {kind} --couples {couples} --seed 7 --out class/week1").stdout
+    picture = read_file("class/week1/{kind}-medium-{couples}-seed7.svg") else panic("not saved")
+    drawn = reader.texts_in(picture)
+    expect reader.drawn_tables(drawn) == reader.printed_tables(printed)
+
+    last_words = reader.between("{drawn.join(" ")}.", "The couples Ada", ".")
+    if kind == "pairs" {
+      expect last_words
+        == " & Ben & Cal & Dot &" + if couples == 7 { " Eli & Fay & Gus &" } else { "" }
+    } else {
+      expect last_words == reader.between(printed, "Couples: Ada", "\n").replace(",", "")
+    }
+  })
+}
+
+test "a folder that can't be made is reported" with scenarios {
+  with_tool(() => {
+    write_file("taken", "")
+    failure = run_command("--out taken")
+    expect failure.exit_code == 1 and failure.stdout == "" and failure.stderr.contains("taken")
   })
 }

@@ -144,3 +144,22 @@ pub fn check_rankings_puzzle(printed: Str) -> List<List<Dancer>> {
   expect not settled.is_empty() and penciled == read_rows(key)
   lists
 }
+
+// What each text element of a picture says, in order.
+pub fn texts_in(picture: Str) -> List<Text> {
+  elements = picture.lines().filter(line => line.starts_with("<text"))
+  elements.map(element => between(element, ">", "<").replace("&#39;", "'").replace("&amp;", "&"))
+}
+
+// The words of the printed tables, from left to right and top to bottom, without the blanks.
+pub fn printed_tables(printed: Str) -> Text {
+  lines = printed.lines()
+    .filter(line => ["  ", "Leaders", "Followers"].any(start => line.starts_with(start)))
+  lines.join(" ").replace(":", "").words().filter(word => word != "___").join(" ")
+}
+
+// The same, of a picture's texts. Its tables end at the next heading, which has several words.
+pub fn drawn_tables(texts: [Text]) -> Text {
+  rest = texts[texts.find("Leaders") else panic("expected a table")..]
+  rest[..rest.find_where(text => text.has(' ')) else rest.size].join(" ")
+}

@@ -1,0 +1,124 @@
+// The parts that a sheet and its key have in common: the wish lists, and the line of couples.
+import ./dancers { Dancer, Side, name, side_of }
+import ./page {
+  Font, Frame, Page, color_of, column_step, column_width, content_width, faint, ink, margin, rule,
+}
+import ./wishes { Arrangement }
+import ./wording
+
+pub table Look | fill: Str | outline: Str | color: Str | weight: Str {
+  plain        | "#f4f2f6" | "none"       | ink        | "normal"
+  blank        | "white"   | ink          | ink        | "normal"
+}
+
+// One place in a wish list.
+pub data Cell { dancer: Dancer?, look: Look }
+
+pub fn printed_cell(dancer: Dancer?) -> Cell {
+  Cell { dancer, look: if dancer is none { :blank } else { :plain } }
+}
+
+// Draws a wish list after its owner's name. The frame is that of the name, and sets each cell's
+// size.
+pub fn draw_list(edit page: Page, frame: Frame, size: Int, owner: Dancer, cells: [Cell]) {
+  baseline = frame.y + frame.height / 2 + size / 3
+  page.box(frame_at(frame, 0), color_of(side_of(owner)), "none")
+  label = Font { size, color: "white", weight: "bold", anchor: :middle }
+  page.text(center_of(frame, 0), baseline, label, name(owner))
+  for place, cell in cells {
+    page.box(frame_at(frame, place + 1), cell.look.fill, cell.look.outline)
+    dancer = cell.dancer else continue
+    font = Font { size, color: cell.look.color, weight: cell.look.weight, anchor: :middle }
+    page.text(center_of(frame, place + 1), baseline, font, name(dancer))
+  }
+}
+
+// The box that's this many columns to the right of the first, with a little space around it.
+fn frame_at(first: Frame, column: Int) -> Frame {
+  Frame {
+    x: first.x + column * first.width + 1,
+    y: first.y + 1,
+    width: first.width - 2,
+    height: first.height - 2,
+  }
+}
+
+fn center_of(first: Frame, column: Int) -> Int { first.x + column * first.width + first.width / 2 }
+
+// Draws everyone's wish list. The two sides are next to each other if there's room.
+pub fn draw_lists(edit page: Page, rows: [List<Cell>]) {
+  if rows.size / 2 <= 6 {
+    top = page.y
+    draw_side(edit page, margin, column_width, :leaders, rows)
+    page.y = top
+    draw_side(edit page, margin + column_step, column_width, :followers, rows)
+  } else {
+    for side in Side.all { draw_side(edit page, margin, content_width, side, rows) }
+  }
+}
+
+fn draw_side(edit page: Page, x: Int, width: Int, side: Side, rows: [List<Cell>]) {
+  couples = rows.size / 2
+  frame = Frame { x, y: 0, width: width / (couples + 1), height: 32 }
+  page.text(x, page.y + 26, Font { size: 16, color: color_of(side), weight: "bold" }, side.title)
+  for place in 0..couples {
+    font = Font { size: 11, color: faint, anchor: :middle }
+    page.text(center_of(frame, place + 1), page.y + 42, font, wording.ordinal(place))
+  }
+
+  page.y += 47
+  for dancer in side.members(rows.size) {
+    draw_list(edit page, Frame { ..frame, y: page.y }, 14, dancer, rows[dancer])
+    page.y += frame.height
+  }
+
+  page.y += 6
+}
+
+// Draws a couple for each leader. If the partners aren't given, there's a line to write each one
+// on.
+pub fn draw_couples(edit page: Page, count: Size, partners: Arrangement?) {
+  leaders = Side.leaders.members(count)
+  per_line = leaders.size.ceil_div(leaders.size.ceil_div(7))
+  width = content_width / per_line
+  for index, leader in leaders {
+    x = margin + index % per_line * width + width / 2
+    top = page.y + index / per_line * 104
+    page.dancing_couple(x, top, index)
+    page.text(x + 4, top + 90, Font { size: 14, anchor: :end }, "{name(leader)} &")
+    if partners is some(known) {
+      page.text(x + 8, top + 90, Font { size: 14 }, name(known[leader]))
+    } else {
+      page.line((x + 8, top + 92), (x + 50, top + 92), ink)
+    }
+  }
+
+  page.y += leaders.size.ceil_div(per_line) * 104
+}
+
+// Draws an empty square for each possible pair, for the reader to cross out.
+pub fn draw_scratch_grid(edit page: Page, count: Size) {
+  width = min(64, content_width / (count / 2 + 1))
+  frame = Frame {
+    x: margin + (content_width - width * (count / 2 + 1)) / 2,
+    y: 0,
+    width,
+    height: 34,
+  }
+
+  for column, follower in Side.followers.members(count) {
+    font = Font { size: 14, color: color_of(:followers), weight: "bold", anchor: :middle }
+    page.text(center_of(frame, column + 1), page.y + 14, font, name(follower))
+  }
+
+  page.y += 21
+  for leader in Side.leaders.members(count) {
+    font = Font { size: 14, color: color_of(:leaders), weight: "bold", anchor: :middle }
+    page.text(center_of(frame, 0), page.y + 22, font, name(leader))
+    for column in 1..=count / 2 {
+      page.box(frame_at(Frame { ..frame, y: page.y }, column), "white", rule)
+    }
+
+    page.y += frame.height
+  }
+}

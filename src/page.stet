@@ -1,0 +1,136 @@
+// An SVG page that's filled from top to bottom, and the marks that go on it.
+import markup
+import ./dancers { Side }
+import ./wording
+
+const page_width = 800
+pub const margin = 40
+pub const content_width = page_width - 2 * margin
+
+// Where there are two columns, this is the width of each, and how far the second is from the first.
+pub const column_width = 350
+pub const column_step = content_width - column_width
+
+pub const ink = "#26222b"
+pub const faint = "#736d7a"
+pub const rule = "#c9c4ce"
+
+pub table color_of(side: Side) -> Str {
+  :leaders   => "#14666b"
+  :followers => "#8a3169"
+}
+
+pub type Anchor = start | middle | end
+
+pub data Font { size: Int, color: Text = ink, weight: Text = "normal", anchor: Anchor = :start }
+
+// The next block begins at `y`.
+pub type Page { marks: List<Html>, pub y: Int }
+
+// Begins a page with the title, and a line below it.
+pub fn Page.new(subtitle: Str) -> Page {
+  heading: Html = """
+    <text x="{margin}" y="66" font-family="Georgia, 'Liberation Serif', serif" font-size="34" font-style="italic" fill="{ink}">{wording.title}</text>
+    """
+  var page = Page { marks: [heading], y: 116 }
+  page.text(margin, 92, Font { size: 14, color: faint }, subtitle)
+  page.line((margin, 104), (margin + content_width, 104), ink)
+  page
+}
+
+pub fn Page.text(edit self, x: Int, baseline: Int, font: Font, words: Str) {
+  @marks.push("""
+    <text x="{x}" y="{baseline}" font-size="{font.size}" font-weight="{font.weight}" text-anchor="{font.anchor.name}" fill="{font.color}">{words}</text>
+    """)
+}
+
+pub fn Page.line(edit self, from: (Int, Int), to: (Int, Int), color: Str) {
+  @marks.push("""
+    <line x1="{from.0}" y1="{from.1}" x2="{to.0}" y2="{to.1}" stroke="{color}" stroke-width="1.2"/>
+    """)
+}
+
+pub data Frame { x: Int, y: Int, width: Int, height: Int }
+
+pub fn Page.box(edit self, frame: Frame, fill: Str, outline: Str) {
+  @marks.push("""
+    <rect x="{frame.x}" y="{frame.y}" width="{frame.width}" height="{frame.height}" rx="3" fill="{fill}" stroke="{outline}"/>
+    """)
+}
+
+// A stick figure, in a picture of a couple that's 80 wide and 68 high.
+data Figure { head: (Int, Int), limbs: Text }
+
+// A leader and a follower, in each of the poses.
+const poses: List<(Figure, Figure)> = [
+  (
+    Figure {
+      head: (23, 14),
+      limbs: "M25 23L28 41L22 53L13 62M28 41L33 52L31 64M8 25L16 30L25 25L35 18L40 6",
+    },
+    Figure {
+      head: (57, 14),
+      limbs: "M55 23L52 41L49 53L50 64M52 41L61 51L72 48M73 19L65 27L55 25L45 18L40 6",
+    },
+  ),
+  (
+    Figure {
+      head: (17, 12),
+      limbs: "M19 21L25 40L31 52L33 64M25 40L19 52L19 64M4 13L8 24L19 24L29 31L40 29",
+    },
+    Figure {
+      head: (63, 12),
+      limbs: "M61 21L55 40L49 52L47 64M55 40L62 52L72 59M76 13L72 24L61 24L51 31L40 29",
+    },
+  ),
+  (
+    Figure {
+      head: (27, 11),
+      limbs: "M27 20L24 39L14 50L5 47M24 39L29 52L26 64M10 17L17 25L27 23L34 31L42 33",
+    },
+    Figure {
+      head: (56, 12),
+      limbs: "M56 21L55 40L53 52L55 64M55 40L65 50L73 62M70 5L67 17L56 24L50 32L42 33",
+    },
+  ),
+]
+
+// Draws a dancing couple, centered on `x`. Couples with neighboring numbers get different poses.
+pub fn Page.dancing_couple(edit self, x: Int, top: Int, number: Size) {
+  (leader, follower) = poses[number % poses.size]
+  @figure(x - 40, top, leader, color_of(:leaders))
+  @figure(x - 40, top, follower, color_of(:followers))
+}
+
+fn Page.figure(edit self, left: Int, top: Int, figure: Figure, color: Str) {
+  @marks.push("""
+    <g transform="translate({left} {top})"><circle cx="{figure.head.0}" cy="{figure.head.1}" r="6" fill="{color}"/><path d="{figure.limbs}" fill="none" stroke="{color}" stroke-width="4" stroke-linecap="round" stroke-linejoin="round"/></g>
+    """)
+}
+
+pub fn Page.heading(edit self, words: Str) {
+  @text(margin, @y + 28, Font { size: 16, weight: "bold" }, words)
+  @y += 38
+}
+
+pub fn Page.paragraph(edit self, words: Str) {
+  for line in wording.wrap(words, 114) {
+    @text(margin, @y + 15, Font { size: 14 }, line)
+    @y += 19
+  }
+
+  @y += 6
+}
+
+// The page is as tall as what's on it.
+pub fn Page.svg(self) -> Text {
+  height = @y + margin
+  document: Html = """
+    <svg xmlns="http://www.w3.org/2000/svg" width="{page_width}" height="{height}" viewBox="0 0 {page_width} {height}" font-family="Helvetica, Arial, 'Liberation Sans', sans-serif">
+    <title>{wording.title}</title>
+    <rect width="{page_width}" height="{height}" fill="white"/>
+    {@marks}
+    </svg>
+    """
+  document.text().replace("><", ">\n<") + "\n"
+}
