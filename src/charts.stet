@@ -6,13 +6,19 @@ import ./page {
 import ./wishes { Arrangement }
 import ./wording
 
-pub table Look | fill: Str | outline: Str | color: Str | weight: Str {
-  plain        | "#f4f2f6" | "none"       | ink        | "normal"
-  blank        | "white"   | ink          | ink        | "normal"
+const red = "#c4261d"
+
+pub table Look | fill: Str | outline: Str | color: Str | weight: Str | is_struck: Bool {
+  plain        | "#f4f2f6" | "none"       | ink        | "normal"    | false
+  blank        | "white"   | ink          | ink        | "normal"    | false
+  penciled     | "white"   | ink          | "#1f4fb0"  | "bold"      | false
+  chosen       | "#ffe08a" | "none"       | ink        | "bold"      | false
+  struck       | "#f4f2f6" | "none"       | faint      | "normal"    | true
+  striking     | "white"   | red          | red        | "normal"    | true
 }
 
-// One place in a wish list.
-pub data Cell { dancer: Dancer?, look: Look }
+// One place in a wish list. In a key, it may have the index of the step that dealt with it.
+pub data Cell { dancer: Dancer?, look: Look, step: Size? = none }
 
 pub fn printed_cell(dancer: Dancer?) -> Cell {
   Cell { dancer, look: if dancer is none { :blank } else { :plain } }
@@ -26,10 +32,19 @@ pub fn draw_list(edit page: Page, frame: Frame, size: Int, owner: Dancer, cells:
   label = Font { size, color: "white", weight: "bold", anchor: :middle }
   page.text(center_of(frame, 0), baseline, label, name(owner))
   for place, cell in cells {
-    page.box(frame_at(frame, place + 1), cell.look.fill, cell.look.outline)
+    box = frame_at(frame, place + 1)
+    page.box(box, cell.look.fill, cell.look.outline)
     dancer = cell.dancer else continue
     font = Font { size, color: cell.look.color, weight: cell.look.weight, anchor: :middle }
     page.text(center_of(frame, place + 1), baseline, font, name(dancer))
+    right = box.x + box.width
+    if cell.look.is_struck {
+      page.line((box.x + 3, baseline + 2), (right - 3, baseline - size + 1), cell.look.color)
+    }
+
+    if cell.step is some(index) {
+      page.text(box.x + 2, box.y + 9, Font { size: 9, color: red }, "{index + 1}")
+    }
   }
 }
 

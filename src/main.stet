@@ -2,6 +2,7 @@
 import cli
 import io
 import ./invent { Couples, Level }
+import ./key_picture
 import ./plain_text
 import ./puzzle { Kind, Puzzle, Recipe }
 import ./sheet_picture
@@ -13,7 +14,7 @@ data Options {
   couples: Couples = 5,    // how many couples are at the dance
   seed: Int?,              // makes the same puzzle again; without it, each run makes a new one
   key: Bool,               // print the key after the puzzle
-  out: cli.File?,          // also save pictures in this folder, as SVG
+  out: cli.File?,          // also save the sheet and its key in this folder, as SVG
 }
 
 Options is cli.Cli {
@@ -41,6 +42,7 @@ fn save_pictures(folder: Path, recipe: Recipe, made: Puzzle) {
   stem = "{recipe.kind.name}-{recipe.level.name}-{recipe.couples}-seed{recipe.seed}"
   io.make_folders(folder)
   save(folder, "{stem}.svg", sheet_picture.draw(recipe, made.sheet()))
+  save(folder, "{stem}-key.svg", key_picture.draw(recipe, made))
 }
 
 fn save(folder: Path, name: Str, picture: Str) {

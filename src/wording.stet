@@ -14,6 +14,11 @@ pub table task(kind: Kind) -> Str {
   :rankings => "The couples shown here are stable. Fill in the blanks, so that each list names everyone on the other side once. There is exactly one way."
 }
 
+pub table legend(kind: Kind) -> Str {
+  :pairs    => "Partners are in gold. Each small number is the step that strikes out that pair. In the steps below, the two who would leave together are in gold, and the pair that's being struck out is in red."
+  :rankings => "Each small number is the step that fills in that blank. In the steps below, the dancer who is wanted is in gold, and the name that can't go in a blank is struck out in red."
+}
+
 // One step of a key: what it strikes out, and why.
 pub data Explanation { verdict: Text, reason: Text }
 

@@ -4,11 +4,12 @@ set -eu
 
 # The arguments are the kind, the level, and the number of steps that the key should have.
 check_largest() {
-  "$PROGRAM" --kind "$1" --level "$2" --couples 13 --seed 1 --key > first
+  "$PROGRAM" --kind "$1" --level "$2" --couples 13 --seed 1 --key --out pictures > first
   "$PROGRAM" --kind "$1" --level "$2" --couples 13 --seed 1 --key > second
   cmp first second
   test "$(grep -c '^[0-9]*\. ' first)" = "$3"
   grep -q '^Answer:' first
+  grep -q "^<text.*>$3\. " "pictures/$1-$2-13-seed1-key.svg"
 }
 
 check_largest pairs easy 156
@@ -17,3 +18,7 @@ check_largest pairs hard 156
 check_largest rankings easy 12
 check_largest rankings medium 13
 check_largest rankings hard 19
+
+# Every picture is well-formed XML.
+test "$(ls pictures | wc -l)" -eq 12
+python3 -c 'import sys, xml.dom.minidom as dom; [dom.parse(name) for name in sys.argv[1:]]' pictures/*

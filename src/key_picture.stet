@@ -1,0 +1,124 @@
+// The key, as SVG: the answer, and then a card for each step. A card has the reason, and the two
+// lists that it speaks of, as they stand at that step.
+import ./charts { Cell, Look }
+import ./dancers { Dancer, everyone }
+import ./page { Font, Frame, Page, column_step, column_width, margin, rule }
+import ./pairs
+import ./puzzle { Puzzle, Recipe }
+import ./rankings
+import ./wording { Explanation }
+
+// A dancer's list on a card.
+type Excerpt { owner: Dancer, cells: List<Cell> }
+
+pub fn draw(recipe: Recipe, made: Puzzle) -> Text {
+  var page = Page("Key · {wording.caption(recipe)}")
+  count = made.wishes().count()
+  page.heading("The couples")
+  charts.draw_couples(edit page, count, made.partners())
+  charts.draw_lists(edit page, everyone(count).map(owner => final_cells(made, owner)))
+  page.paragraph(wording.legend(recipe.kind))
+  explanations = wording.explanations(made)
+  for first in 0..explanations.size by 2 {
+    var bottom = page.y
+    for index in first..min(first + 2, explanations.size) {
+      bottom = max(bottom, draw_card(edit page, index, explanations[index], excerpts(made, index)))
+    }
+
+    page.y = bottom
+  }
+
+  page.svg()
+}
+
+// Draws a card in the left or the right column, and returns where it ends.
+fn draw_card(edit page: Page, index: Size, explanation: Explanation, lists: [Excerpt]) -> Int {
+  x = margin + index % 2 * column_step
+  page.line((x, page.y + 6), (x + column_width, page.y + 6), rule)
+  var y = page.y + 25
+  page.text(x, y, Font { size: 14, weight: "bold" }, "{index + 1}. {explanation.verdict}")
+  y += 7
+  for excerpt in lists {
+    width = min(44, column_width / (excerpt.cells.size + 1))
+    size = min(11, width * 2 / 5 - 1)
+    charts.draw_list(
+      edit page,
+      Frame { x, y, width, height: 20 },
+      size,
+      excerpt.owner,
+      excerpt.cells,
+    )
+    y += 20
+  }
+
+  for line in wording.wrap(explanation.reason, 60) {
+    y += 15
+    page.text(x, y, Font { size: 12 }, line)
+  }
+
+  y + 6
+}
+
+// A list in the answer. Each name that a step dealt with has that step's number.
+fn final_cells(made: Puzzle, owner: Dancer) -> List<Cell> {
+  match made {
+    :pairs(solution) => solution.wishes.lists[owner].map(dancer => {
+      step = solution.steps.find_where(each_step => each_step.strikes(owner, dancer))
+      Cell { dancer, look: if step is none { :chosen } else { :struck }, step }
+    })
+    :rankings(solution) => penciled_cells(solution, solution.steps.size, owner)
+  }
+}
+
+// The suitor's list comes first, as it does in the reason.
+fn excerpts(made: Puzzle, index: Size) -> List<Excerpt> {
+  match made {
+    :pairs(solution) => pair_excerpts(solution, index)
+    :rankings(solution) => blank_excerpts(solution, index)
+  }
+}
+
+fn pair_excerpts(solution: pairs.Solution, index: Size) -> List<Excerpt> {
+  step = solution.steps[index]
+  [(step.suitor, step.courted), (step.courted, step.suitor)].map(((owner, wanted)) => {
+    cells = solution.wishes.lists[owner].map(dancer => {
+      look: Look = if step.strikes(owner, dancer) {
+        :striking
+      } else if solution.steps[..index].any(earlier => earlier.strikes(owner, dancer)) {
+        :struck
+      } else if dancer == wanted {
+        :chosen
+      } else {
+        :plain
+      }
+
+      Cell { dancer, look }
+    })
+
+    Excerpt { owner, cells }
+  })
+}
+
+fn blank_excerpts(solution: rankings.Solution, index: Size) -> List<Excerpt> {
+  step = solution.steps[index]
+  var suitors =
+    penciled_cells(solution, index, step.suitor).map(cell => Cell { ..cell, step: none })
+  for edit cell in suitors {
+    if cell.dancer == step.dancer { cell.look = :chosen }
+  }
+
+  var courted = penciled_cells(solution, index, step.dancer)
+  courted[step.place] = Cell { dancer: step.suitor, look: :striking }
+  [Excerpt { owner: step.suitor, cells: suitors }, Excerpt { owner: step.dancer, cells: courted }]
+}
+
+// A dancer's row, with what the first `done` steps have written in its blanks.
+fn penciled_cells(solution: rankings.Solution, done: Size, owner: Dancer) -> List<Cell> {
+  var cells = solution.clues.rows[owner].map(charts.printed_cell)
+  step = solution.steps[..done].find_where(earlier => earlier.dancer == owner) else return cells
+  for place, dancer in solution.answer.lists[owner] {
+    if cells[place].dancer is none { cells[place] = Cell { dancer, look: :penciled, step } }
+  }
+
+  cells
+}
