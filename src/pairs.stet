@@ -4,8 +4,8 @@
 // won't settle for anyone whom they rank below that suitor. Don't add the shortcut "she's his only
 // choice left, so strike out her others". It's sound, but it strikes out pairs that later steps
 // need.
-import ./dancers { Dancer, can_pair }
-import ./wishes { Arrangement, Wishes, pairs_everyone, stable, would_elope }
+import ./dancers { Dancer }
+import ./wishes { Arrangement, Wishes, pairs_everyone, partner_is_listed, stable, would_elope }
 
 // Why a pair is impossible. The easier one to see is first.
 pub type Reason =
@@ -31,7 +31,7 @@ pub type Solution {
     if stable(@wishes, other) { other == @answer }
   }
   // Each reason follows from the lists and the steps that it cites.
-  claim every index, step in @steps { follows(@wishes, @steps[..index], step) }
+  claim all_follow(@wishes, @steps)
   // The key never strikes out a couple of the answer.
   claim every step in @steps { avoids(@answer, step) }
 
@@ -53,49 +53,161 @@ spec fn follows(wishes: Wishes, earlier: [Step], step: Step) -> Bool {
     }
 }
 
+spec fn all_follow(wishes: Wishes, steps: [Step]) -> Bool {
+  every index, step in steps { follows(wishes, steps[..index], step) }
+}
+
+// No step strikes out a couple of any stable arrangement, since there would be a first one that
+// did.
+proof fn stable_couples_survive(wishes: Wishes, steps: [Step], partners: Arrangement, done: Int) {
+  require all_follow(wishes, steps), stable(wishes, partners), 0 <= done <= steps.size
+  claim every index in 0..done { avoids(partners, steps[index]) }
+
+  if done > 0 {
+    stable_couples_survive(wishes, steps, partners, done - 1)
+    step = steps[done - 1]
+    prove follows(wishes, steps[..done - 1], step)
+    prove not would_elope(wishes, partners, step.suitor, step.courted)
+    prove avoids(partners, step)
+  }
+}
+
 // Returns none if the steps run out early, which happens when several arrangements are stable.
 pub fn solve(wishes: Wishes) -> Solution? {
   claim if result is some(solution) { solution.wishes == wishes }
 
-  var steps = List<Step>()
-  while next_step(wishes, steps) is some(step) { steps.push(step) }
-
-  var answer = Arrangement()
-  for dancer in 0..wishes.count() {
-    [partner] = choices_left(wishes, steps, dancer) else return none
-    answer.push(partner)
+  steps = all_steps(wishes)
+  answer = try last_standing(wishes, steps)
+  if not wishes.is_stable(answer) { panic("the steps left an arrangement that isn't stable") }
+  proof stable_couples_survive(wishes, steps, answer, steps.size)
+  prove every other: Arrangement {
+    if stable(wishes, other) { other == answer }
+  } by {
+    if stable(wishes, other) { only_survivor(wishes, steps, answer, other) }
   }
 
-  if not wishes.is_stable(answer) { panic("the steps left an arrangement that isn't stable") }
   Solution { wishes, steps, answer }
 }
 
-// The dancer's list, without the names that have been struck out.
-fn choices_left(wishes: Wishes, steps: [Step], dancer: Dancer) -> List<Dancer> {
-  require dancer < wishes.count()
+fn all_steps(wishes: Wishes) -> List<Step> {
+  claim all_follow(wishes, result)
 
-  wishes.lists[dancer].filter(other => not steps.any(step => step.strikes(dancer, other)))
+  var steps = List<Step>()
+  while next_step(wishes, steps) is some(step) {
+    invariant all_follow(wishes, steps)
+
+    spec before = steps
+    steps.push(step)
+    prove every index in 0..=before.size { steps[..index] == before[..index] }
+  }
+
+  steps
+}
+
+fn is_struck(steps: [Step], a: Dancer, b: Dancer) -> Bool { steps.any(step => step.strikes(a, b)) }
+
+spec fn leaves_only(wishes: Wishes, steps: [Step], answer: [Dancer]) -> Bool {
+  answer.size <= wishes.count() and every dancer in 0..answer.size {
+    every other in wishes.lists[dancer] {
+      other == answer[dancer] or is_struck(steps, dancer, other)
+    }
+  }
+}
+
+// Each dancer's one choice that isn't struck out. Returns none if anyone has more, or none at all.
+fn last_standing(wishes: Wishes, steps: [Step]) -> Arrangement? {
+  claim if result is some(answer) {
+    answer.size == wishes.count() and leaves_only(wishes, steps, answer)
+  }
+
+  var answer = Arrangement()
+  for dancer, list in wishes.lists {
+    invariant answer.size == dancer and leaves_only(wishes, steps, answer)
+
+    partner = try best_left(wishes, steps, dancer)
+    if list.any(other => other != partner and not is_struck(steps, dancer, other)) { return none }
+    answer.push(partner)
+  }
+
+  answer
+}
+
+proof fn only_survivor(wishes: Wishes, steps: [Step], answer: Arrangement, other: Arrangement) {
+  require all_follow(wishes, steps), stable(wishes, other)
+  require answer.size == wishes.count(), leaves_only(wishes, steps, answer)
+  claim other == answer
+
+  stable_couples_survive(wishes, steps, other, steps.size)
+  prove every dancer in 0..other.size { wishes.lists[dancer].has(other[dancer]) } by {
+    partner_is_listed(wishes, other, dancer)
+  }
+
+  prove every dancer in 0..other.size { not is_struck(steps, dancer, other[dancer]) }
+  prove every dancer in 0..other.size { other[dancer] == answer[dancer] }
+}
+
+// The dancer's best choice that hasn't been struck out.
+fn best_left(wishes: Wishes, steps: [Step], dancer: Dancer) -> Dancer? {
+  require dancer < wishes.count()
+  claim if result is some(best) {
+    wishes.lists[dancer].has(best) and every other in wishes.lists[dancer] {
+      if wishes.prefers(dancer, other, best) { is_struck(steps, dancer, other) }
+    }
+  }
+
+  wishes.lists[dancer].first_where(other => not is_struck(steps, dancer, other))
 }
 
 // Returns a step with the easiest reason that there is. It stays with the last step's suitor for as
 // long as it can, so that the reader needn't jump about.
 fn next_step(wishes: Wishes, steps: [Step]) -> Step? {
-  choices = List.filled_by(wishes.count(), dancer => choices_left(wishes, steps, Dancer(dancer)))
+  claim if result is some(step) { follows(wishes, steps, step) }
+
   start = steps.last()?.suitor else 0
   for reason in Reason.all {
     for offset in 0..wishes.count() {
       suitor = Dancer((start + offset) % wishes.count())
-      courted = choices[suitor].first() else continue
-      if reason == :mutual and choices[courted].first() != suitor { continue }
-      for rival in choices[courted] {
-        if not wishes.prefers(courted, suitor, rival) { continue }
-        cited = cite(wishes, steps, reason, suitor, courted)
-        return Step { courted, rival, suitor, reason, cited }
-      }
+      if step_for(wishes, steps, reason, suitor) is some(step) { return step }
     }
   }
 
   none
+}
+
+fn step_for(wishes: Wishes, steps: [Step], reason: Reason, suitor: Dancer) -> Step? {
+  require suitor < wishes.count()
+  claim if result is some(step) { follows(wishes, steps, step) }
+
+  courted = try best_left(wishes, steps, suitor)
+  if reason == :mutual and best_left(wishes, steps, courted) != suitor { return none }
+  rival = try wishes.lists[courted].first_where(other => {
+    wishes.prefers(courted, suitor, other) and not is_struck(steps, courted, other)
+  })
+
+  step = Step {
+    courted,
+    rival,
+    suitor,
+    reason,
+    cited: cite(wishes, steps, reason, suitor, courted),
+  }
+
+  prove every partners: Arrangement {
+    if pairs_everyone(partners, wishes.count())
+        and (every index in step.cited { avoids(partners, steps[index]) })
+        and not avoids(partners, step) {
+      would_elope(wishes, partners, suitor, courted)
+    }
+  } by {
+    if pairs_everyone(partners, wishes.count()) {
+      partner_is_listed(wishes, partners, suitor)
+      prove if (every index in step.cited { avoids(partners, steps[index]) }) {
+        not wishes.prefers(suitor, partners[suitor], courted)
+      }
+    }
+  }
+
+  step
 }
 
 // The earlier steps that make the courted dancer the suitor's best choice left, and the other way
@@ -107,8 +219,19 @@ fn cite(
   suitor: Dancer,
   courted: Dancer,
 ) -> List<Size> {
+  require suitor < wishes.count(), courted < wishes.count()
+  claim every index in result { index < steps.size }
+  claim every index, step in steps {
+    if step.clears_way(wishes, suitor, courted) { result.has(index) }
+  }
+
   var cited = List<Size>()
   for index, step in steps {
+    invariant every done in cited { done < index }
+    invariant every done in 0..index {
+      if steps[done].clears_way(wishes, suitor, courted) { cited.has(done) }
+    }
+
     if step.clears_way(wishes, suitor, courted)
         or (reason == :mutual and step.clears_way(wishes, courted, suitor)) {
       cited.push(index)

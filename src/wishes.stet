@@ -14,7 +14,7 @@ pub data Wishes { lists: List<WishList> }
 
 // Whether the list names everyone on the other side once, and nobody else.
 pub fn is_complete(list: [Dancer], owner: Int, count: Int) -> Bool {
-  (list.all(listed => listed < count and can_pair(owner, listed)))
+  list.all(listed => listed < count and can_pair(owner, listed))
     and (every i in 0..list.size {
       every j in 0..i { list[i] != list[j] }
     })
@@ -50,6 +50,14 @@ pub spec fn pairs_everyone(partners: [Dancer], count: Int) -> Bool {
   }
 }
 
+pub proof fn partner_is_listed(wishes: Wishes, partners: [Dancer], dancer: Int) {
+  require pairs_everyone(partners, wishes.count()), 0 <= dancer < wishes.count()
+  claim wishes.lists[dancer].has(partners[dancer])
+
+  prove is_complete(wishes.lists[dancer], dancer, wishes.count())
+  prove can_pair(dancer, partners[dancer])
+}
+
 // Each of these two ranks the other above the partner that they were given.
 pub spec fn would_elope(wishes: Wishes, partners: [Dancer], a: Dancer, b: Dancer) -> Bool {
   partners.size == wishes.count()
@@ -69,6 +77,12 @@ pub fn Wishes.is_stable(self, partners: [Dancer]) -> Bool {
 
   if partners.size != @count() { return false }
   for dancer, partner in partners {
+    invariant every done in 0..dancer {
+      partners[done] < partners.size
+        and can_pair(done, partners[done])
+        and partners[partners[done]] == done
+    }
+
     if partners.get(partner) != dancer or not can_pair(dancer, partner) { return false }
   }
 
