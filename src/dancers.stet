@@ -22,7 +22,11 @@ pub fn side_of(dancer: Int) -> Side {
   if dancer % 2 == 0 { :leaders } else { :followers }
 }
 
-pub fn can_pair(a: Int, b: Int) -> Bool { side_of(a) != side_of(b) }
+pub fn can_pair(a: Int, b: Int) -> Bool {
+  claim result == ((a + b) % 2 != 0)
+
+  side_of(a) != side_of(b)
+}
 
 pub fn everyone(count: Int) -> List<Dancer> { List.filled_by(count, dancer => Dancer(dancer)) }
 
@@ -32,6 +36,10 @@ pub fn Side.members(self, count: Int) -> List<Dancer> {
 
 // The dancers whom this one could be paired with, at a dance of `count` people.
 pub fn across_from(dancer: Dancer, count: Int) -> List<Dancer> {
+  claim every other: Dancer {
+    if other < count and can_pair(dancer, other) { result.has(other) }
+  }
+
   everyone(count).filter(other => can_pair(dancer, other))
 }
 

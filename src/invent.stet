@@ -27,6 +27,9 @@ pub fn invent(couples: Couples, level: Level, edit rng: Rng) -> Wishes {
   var wishes = shuffled(2 * couples, edit rng)
   var flaws = flaws_of(wishes, level)
   while flaws > (0, 0) {
+    invariant wishes.count() == 2 * couples
+    invariant if level == :hard and flaws.0 == 0 { has_no_sweethearts(wishes) }
+
     adjusted = with_one_name_moved(wishes, edit rng)
     adjusted_flaws = flaws_of(adjusted, level)
     if adjusted_flaws <= flaws {
@@ -38,13 +41,17 @@ pub fn invent(couples: Couples, level: Level, edit rng: Rng) -> Wishes {
   wishes
 }
 
-fn shuffled(count: Int, edit rng: Rng) -> Wishes {
+fn shuffled(count: Size, edit rng: Rng) -> Wishes {
+  claim result.count() == count
+
   var lists = everyone(count).map(owner => across_from(owner, count))
   for edit list in lists { rng.shuffle(edit list) }
   Wishes { lists }
 }
 
 fn with_one_name_moved(wishes: Wishes, edit rng: Rng) -> Wishes {
+  claim result.count() == wishes.count()
+
   var lists = copy wishes.lists
   edit list = lists[rng.below(lists.size)]
   moved = list.remove(rng.below(list.size))
@@ -57,18 +64,39 @@ fn with_one_name_moved(wishes: Wishes, edit rng: Rng) -> Wishes {
 // How far the lists are from the level, and how many stable arrangements they have too many. The
 // search for those is the slow part, so it waits until the level is right.
 fn flaws_of(wishes: Wishes, level: Level) -> (Size, Size) {
+  claim if level == :hard and result.0 == 0 { has_no_sweethearts(wishes) }
+
   distance = distance_from(level, wishes)
   (distance, if distance > 0 { 0 } else { arrangements.all_stable(wishes).size - 1 })
 }
 
 fn distance_from(level: Level, wishes: Wishes) -> Size {
-  sweethearts = sweethearts_among(wishes, everyone(wishes.count())).size / 2
+  claim if level == :hard and result == 0 { has_no_sweethearts(wishes) }
+
+  sweethearts = sweetheart_pairs(wishes)
   match level {
     // If most couples were sweethearts from the start, there would be nothing to work out.
     :easy => left_unpaired(wishes) + max(sweethearts - wishes.count() / 6, 0)
     :medium => (sweethearts - 1).abs() + if left_unpaired(wishes) == 0 { 1 } else { 0 }
     :hard => sweethearts
   }
+}
+
+fn sweetheart_pairs(wishes: Wishes) -> Size {
+  claim if result == 0 { has_no_sweethearts(wishes) }
+
+  var pairs = 0
+  for a, list in wishes.lists {
+    invariant if pairs == 0 {
+      every done in 0..a, b in done..wishes.count() {
+        not (wishes.lists[done].first() == b and wishes.lists[b].first() == done)
+      }
+    }
+
+    if list.first() is some(b) and a <= b and wishes.lists[b].first() == a { pairs += 1 }
+  }
+
+  pairs
 }
 
 // The dancers who would be sweethearts if only these were at the dance.

@@ -243,6 +243,8 @@ fn cite(
 
 // Whether this step struck out someone whom the dancer ranks above `choice`.
 fn Step.clears_way(self, wishes: Wishes, dancer: Dancer, choice: Dancer) -> Bool {
+  require dancer < wishes.count()
+
   (@courted == dancer and wishes.prefers(dancer, @rival, choice))
     or (@rival == dancer and wishes.prefers(dancer, @courted, choice))
 }

@@ -1,9 +1,7 @@
 // Solves a puzzle that gives the couples and blanks out some rankings. It's handed only the clues,
 // so its reasons can't lean on a hidden ranking.
 import ./dancers { Dancer, can_pair, max_dancers }
-import ./wishes {
-  Arrangement, WishList, Wishes, is_complete, pairs_everyone, ranks_above, stable, would_elope,
-}
+import ./wishes { Arrangement, WishList, Wishes, is_complete, ranks_above, stable, would_elope }
 
 // A wish list as it's printed. A blank is none.
 pub type Row = List<Dancer?>
@@ -32,7 +30,7 @@ pub type Solution {
     if solves(other, @clues) { other == @answer }
   }
   // Each reason follows from the visible rankings and the step that it cites.
-  claim every index, step in @steps { follows(@clues, @steps[..index], step) }
+  claim all_follow(@clues, @steps)
   // The key never strikes out a name where it belongs.
   claim every step in @steps { obeys(@answer, step) }
 
@@ -68,77 +66,225 @@ spec fn follows(clues: Clues, earlier: [Step], step: Step) -> Bool {
     }
 }
 
+spec fn all_follow(clues: Clues, steps: [Step]) -> Bool {
+  every index, step in steps { follows(clues, steps[..index], step) }
+}
+
+// No step strikes out a name where any answer has it, since there would be a first one that did.
+proof fn answers_survive(clues: Clues, steps: [Step], wishes: Wishes, done: Int) {
+  require all_follow(clues, steps), solves(wishes, clues), 0 <= done <= steps.size
+  claim every index in 0..done { obeys(wishes, steps[index]) }
+
+  if done > 0 {
+    answers_survive(clues, steps, wishes, done - 1)
+    step = steps[done - 1]
+    prove follows(clues, steps[..done - 1], step)
+    prove not would_elope(wishes, clues.partners, step.suitor, step.dancer)
+    prove obeys(wishes, step)
+  }
+}
+
 // Returns none unless the steps leave just one way to fill in the blanks, and that way is stable.
-// The steps that need no other come first, then those that they allow, and so on, so each step has
-// the shortest chain behind it that it can.
 pub fn solve(clues: Clues) -> Solution? {
   claim if result is some(solution) { solution.clues == clues }
 
-  var fillings = List<List<WishList>>()
-  for dancer, row in clues.rows { fillings.push(try fillings_of(row, dancer, clues.rows.size)) }
-
-  var steps = List<Step>()
-  add_steps(clues, fillings, none, edit steps)
-  var cited = 0
-  while cited < steps.size {
-    add_steps(clues, fillings, cited, edit steps)
-    cited += 1
-  }
-
-  var lists = List<WishList>()
-  for dancer in 0..clues.rows.size {
-    [list] = fillings[dancer].filter(filling => steps.all(step => step.allows(dancer, filling)))
-      else return none
-    if not is_complete(list, dancer, clues.rows.size) { return none }
-    lists.push(list)
-  }
-
-  answer = Wishes { lists }
+  fillings = try all_fillings(clues)
+  steps = all_steps(clues, fillings)
+  answer = try last_standing(clues, fillings, steps)
   if not answer.is_stable(clues.partners) { return none }
+  proof answers_survive(clues, steps, answer, steps.size)
+  prove every other: Wishes {
+    if solves(other, clues) { other == answer }
+  } by {
+    if solves(other, clues) { only_survivor(clues, fillings, steps, answer, other) }
+  }
+
   Solution { clues, steps, answer }
+}
+
+// For each dancer, the lists that their row might be.
+type Fillings = List<List<WishList>>
+
+// These lists all fit the row, and no complete list that fits it is left out.
+spec fn are_fillings(lists: [WishList], row: [Dancer?], owner: Int, count: Int) -> Bool {
+  (every list in lists { fits(list, row) }) and every list: WishList {
+    if is_complete(list, owner, count) and fits(list, row) { lists.has(list) }
+  }
+}
+
+spec fn is_exhaustive(fillings: Fillings, clues: Clues) -> Bool {
+  fillings.size == clues.rows.size and every owner in 0..fillings.size {
+    are_fillings(fillings[owner], clues.rows[owner], owner, clues.rows.size)
+  }
+}
+
+proof fn is_among_fillings(clues: Clues, fillings: Fillings, wishes: Wishes, owner: Int) {
+  require is_exhaustive(fillings, clues), fills_in(wishes, clues), 0 <= owner < clues.rows.size
+  claim fillings[owner].has(wishes.lists[owner])
+
+  prove is_complete(wishes.lists[owner], owner, clues.rows.size)
+  prove fits(wishes.lists[owner], clues.rows[owner])
+  prove are_fillings(fillings[owner], clues.rows[owner], owner, clues.rows.size)
+}
+
+fn all_fillings(clues: Clues) -> Fillings? {
+  claim if result is some(fillings) { is_exhaustive(fillings, clues) }
+
+  var fillings = Fillings()
+  for dancer, row in clues.rows {
+    invariant fillings.size == dancer
+    invariant every owner in 0..dancer {
+      are_fillings(fillings[owner], clues.rows[owner], owner, clues.rows.size)
+    }
+
+    fillings.push(try fillings_of(row, dancer, clues.rows.size))
+  }
+
+  fillings
 }
 
 // The ways to put a row's missing names in its blanks. Returns none unless it has two or none.
 fn fillings_of(row: Row, owner: Dancer, count: Size) -> List<WishList>? {
-  missing = dancers.across_from(owner, count).filter(other => not row.has(other))
-  if missing.size != row.count(cell => cell is none) { return none }
-  match missing {
-    [] => [row.filter_map(cell => cell)]
-    [a, b] => [filled(row, a, b), filled(row, b, a)]
-    else => none
+  claim if result is some(lists) { are_fillings(lists, row, owner, count) }
+
+  upper = row.find(none) else {
+    whole: WishList = row.map(cell => cell else panic("it has no blanks"))
+    prove every list: WishList {
+      if fits(list, row) { list == whole }
+    }
+
+    return [whole]
   }
+
+  lower = row.find_last_where(cell => cell is none) else panic("it has a blank")
+  if upper == lower or row[upper + 1..lower].has(none) { return none }
+  missing = dancers.across_from(owner, count).filter(other => not row.has(other))
+  [a, b] = missing else return none
+  (forward, backward) = (filled(row, upper, a, b), filled(row, upper, b, a))
+  prove every place in 0..row.size { (row[place] is none) == (place == upper or place == lower) }
+  prove every list: WishList {
+    if is_complete(list, owner, count) and fits(list, row) { list == forward or list == backward }
+  } by {
+    if is_complete(list, owner, count) and fits(list, row) {
+      prove not row.has(list[upper]) and not row.has(list[lower])
+      prove missing.has(list[upper]) and missing.has(list[lower])
+      prove list[upper] != list[lower]
+      prove if list[upper] == a { list == forward } else { list == backward }
+    }
+  }
+
+  [forward, backward]
 }
 
-// Puts `upper` in the row's first blank, and `lower` in the other.
-fn filled(row: Row, upper: Dancer, lower: Dancer) -> WishList {
-  first_blank = row.find_where(cell => cell is none)
-  List.filled_by(
-    row.size,
-    place => row[place] else if first_blank == place { upper } else { lower },
-  )
+// Puts `first` in the blank at `upper`, and `second` in the other blank.
+fn filled(row: Row, upper: Size, first: Dancer, second: Dancer) -> WishList {
+  List.filled_by(row.size, place => row[place] else if place == upper { first } else { second })
 }
 
 fn Step.allows(self, dancer: Dancer, list: WishList) -> Bool {
   @dancer != dancer or list.get(@place) != @suitor
 }
 
+fn survives(steps: [Step], dancer: Dancer, list: WishList) -> Bool {
+  steps.all(step => step.allows(dancer, list))
+}
+
+spec fn leaves_only(fillings: Fillings, steps: [Step], lists: [WishList]) -> Bool {
+  lists.size <= min(fillings.size, max_dancers) and every dancer in 0..lists.size {
+    every list in fillings[dancer] { list == lists[dancer] or not survives(steps, dancer, list) }
+  }
+}
+
+// Each dancer's one filling that isn't struck out. Returns none if anyone has more, or none at all.
+fn last_standing(clues: Clues, fillings: Fillings, steps: [Step]) -> Wishes? {
+  proved require is_exhaustive(fillings, clues)
+  claim if result is some(answer) {
+    fills_in(answer, clues) and leaves_only(fillings, steps, answer.lists)
+  }
+
+  var lists = List<WishList>()
+  for dancer, candidates in fillings {
+    invariant lists.size == dancer and leaves_only(fillings, steps, lists)
+    invariant every done in 0..dancer { fits(lists[done], clues.rows[done]) }
+
+    list = try candidates.first_where(candidate => survives(steps, dancer, candidate))
+    if candidates.any(other => other != list and survives(steps, dancer, other)) { return none }
+    if not is_complete(list, dancer, fillings.size) { return none }
+    prove are_fillings(candidates, clues.rows[dancer], dancer, clues.rows.size)
+    prove fits(list, clues.rows[dancer])
+    lists.push(list)
+  }
+
+  Wishes { lists }
+}
+
+proof fn only_survivor(
+  clues: Clues,
+  fillings: Fillings,
+  steps: [Step],
+  answer: Wishes,
+  other: Wishes,
+) {
+  require is_exhaustive(fillings, clues), all_follow(clues, steps), solves(other, clues)
+  require answer.lists.size == clues.rows.size, leaves_only(fillings, steps, answer.lists)
+  claim other == answer
+
+  answers_survive(clues, steps, other, steps.size)
+  prove every dancer in 0..clues.rows.size { other.lists[dancer] == answer.lists[dancer] } by {
+    is_among_fillings(clues, fillings, other, dancer)
+    prove survives(steps, dancer, other.lists[dancer])
+  }
+}
+
+// The steps that need no other come first, then those that they allow, and so on. So each step has
+// the shortest chain behind it that it can.
+fn all_steps(clues: Clues, fillings: Fillings) -> List<Step> {
+  proved require is_exhaustive(fillings, clues)
+  claim all_follow(clues, result)
+
+  var steps = List<Step>()
+  add_steps(clues, fillings, none, edit steps)
+  var cited = 0
+  while cited < steps.size {
+    invariant all_follow(clues, steps)
+
+    add_steps(clues, fillings, cited, edit steps)
+    cited += 1
+  }
+
+  steps
+}
+
 // Adds a step for each unsettled list that the visible rankings and the cited step can settle.
-fn add_steps(clues: Clues, fillings: [List<WishList>], cited: Size?, edit steps: List<Step>) {
+fn add_steps(clues: Clues, fillings: Fillings, cited: Size?, edit steps: List<Step>) {
+  proved require is_exhaustive(fillings, clues), all_follow(clues, steps)
+  require cited is not some(index) or index < steps.size
+  claim all_follow(clues, steps)
+
   for dancer in 0..clues.rows.size {
+    invariant all_follow(clues, steps) and steps.size >= (old steps).size
+
     if steps.any(step => step.dancer == dancer) { continue }
-    if find_step(clues, fillings, steps, cited, dancer) is some(step) { steps.push(step) }
+    step = find_step(clues, fillings, steps, cited, dancer) else continue
+    spec before = steps
+    steps.push(step)
+    prove every at in 0..=before.size { steps[..at] == before[..at] }
   }
 }
 
 // Looks for a suitor who is sure to want this dancer, and so can't be in the dancer's upper blank.
 fn find_step(
   clues: Clues,
-  fillings: [List<WishList>],
+  fillings: Fillings,
   steps: [Step],
   cited: Size?,
   dancer: Dancer,
 ) -> Step? {
-  place = try clues.rows[dancer].find_where(cell => cell is none)
+  proved require is_exhaustive(fillings, clues)
+  require dancer < clues.rows.size, cited is not some(index) or index < steps.size
+  claim if result is some(step) { follows(clues, steps, step) }
+
+  place = try clues.rows[dancer].find(none)
   for guess in fillings[dancer] {
     suitor = guess[place]
     is_tempting = fillings[dancer].all(list => {
@@ -146,11 +292,24 @@ fn find_step(
     })
 
     is_tempted = fillings[suitor].all(list => {
-      (cited is some(index) and not steps[index].allows(suitor, list))
+      (cited is some(at) and not steps[at].allows(suitor, list))
         or ranks_above(list, dancer, clues.partners[suitor])
     })
 
-    if is_tempting and is_tempted { return Step { dancer, place, suitor, cited } }
+    if not (is_tempting and is_tempted) { continue }
+    step = Step { dancer, place, suitor, cited }
+    prove every wishes: Wishes {
+      if fills_in(wishes, clues) {
+        fillings[dancer].has(wishes.lists[dancer]) and fillings[suitor].has(wishes.lists[suitor])
+      }
+    } by {
+      if fills_in(wishes, clues) {
+        is_among_fillings(clues, fillings, wishes, dancer)
+        is_among_fillings(clues, fillings, wishes, suitor)
+      }
+    }
+
+    return step
   }
 
   none

@@ -87,7 +87,15 @@ pub fn Wishes.is_stable(self, partners: [Dancer]) -> Bool {
   }
 
   for a in 0..@count() {
+    invariant every done: Dancer, b: Dancer {
+      if done < a { not would_elope(self, partners, done, b) }
+    }
+
     for b in 0..@count() {
+      invariant every done: Dancer {
+        if done < b { not would_elope(self, partners, a, done) }
+      }
+
       if @prefers(a, b, partners[a]) and @prefers(b, a, partners[b]) { return false }
     }
   }
