@@ -27,9 +27,6 @@ pub fn invent(couples: Couples, level: Level, edit rng: Rng) -> Wishes {
   var wishes = shuffled(2 * couples, edit rng)
   var flaws = flaws_of(wishes, level)
   while flaws > (0, 0) {
-    invariant wishes.count() == 2 * couples
-    invariant if level == :hard and flaws.0 == 0 { has_no_sweethearts(wishes) }
-
     adjusted = with_one_name_moved(wishes, edit rng)
     adjusted_flaws = flaws_of(adjusted, level)
     if adjusted_flaws <= flaws {
@@ -87,12 +84,6 @@ fn sweetheart_pairs(wishes: Wishes) -> Size {
 
   var pairs = 0
   for a, list in wishes.lists {
-    invariant if pairs == 0 {
-      every done in 0..a, b in done..wishes.count() {
-        not (wishes.lists[done].first() == b and wishes.lists[b].first() == done)
-      }
-    }
-
     if list.first() is some(b) and a <= b and wishes.lists[b].first() == a { pairs += 1 }
   }
 

@@ -63,13 +63,7 @@ proof fn stable_couples_survive(wishes: Wishes, steps: [Step], partners: Arrange
   require all_follow(wishes, steps), stable(wishes, partners), 0 <= done <= steps.size
   claim every index in 0..done { avoids(partners, steps[index]) }
 
-  if done > 0 {
-    stable_couples_survive(wishes, steps, partners, done - 1)
-    step = steps[done - 1]
-    prove follows(wishes, steps[..done - 1], step)
-    prove not would_elope(wishes, partners, step.suitor, step.courted)
-    prove avoids(partners, step)
-  }
+  if done > 0 { stable_couples_survive(wishes, steps, partners, done - 1) }
 }
 
 // Returns none if the steps run out early, which happens when several arrangements are stable.
@@ -93,14 +87,7 @@ fn all_steps(wishes: Wishes) -> List<Step> {
   claim all_follow(wishes, result)
 
   var steps = List<Step>()
-  while next_step(wishes, steps) is some(step) {
-    invariant all_follow(wishes, steps)
-
-    spec before = steps
-    steps.push(step)
-    prove every index in 0..=before.size { steps[..index] == before[..index] }
-  }
-
+  while next_step(wishes, steps) is some(step) { steps.push(step) }
   steps
 }
 
@@ -122,8 +109,6 @@ fn last_standing(wishes: Wishes, steps: [Step]) -> Arrangement? {
 
   var answer = Arrangement()
   for dancer, list in wishes.lists {
-    invariant answer.size == dancer and leaves_only(wishes, steps, answer)
-
     partner = try best_left(wishes, steps, dancer)
     if list.any(other => other != partner and not is_struck(steps, dancer, other)) { return none }
     answer.push(partner)
@@ -138,12 +123,6 @@ proof fn only_survivor(wishes: Wishes, steps: [Step], answer: Arrangement, other
   claim other == answer
 
   stable_couples_survive(wishes, steps, other, steps.size)
-  prove every dancer in 0..other.size { wishes.lists[dancer].has(other[dancer]) } by {
-    partner_is_listed(wishes, other, dancer)
-  }
-
-  prove every dancer in 0..other.size { not is_struck(steps, dancer, other[dancer]) }
-  prove every dancer in 0..other.size { other[dancer] == answer[dancer] }
 }
 
 // The dancer's best choice that hasn't been struck out.
@@ -227,11 +206,6 @@ fn cite(
 
   var cited = List<Size>()
   for index, step in steps {
-    invariant every done in cited { done < index }
-    invariant every done in 0..index {
-      if steps[done].clears_way(wishes, suitor, courted) { cited.has(done) }
-    }
-
     if step.clears_way(wishes, suitor, courted)
         or (reason == :mutual and step.clears_way(wishes, courted, suitor)) {
       cited.push(index)

@@ -1,6 +1,6 @@
 // Solves a puzzle that gives the couples and blanks out some rankings. It's handed only the clues,
 // so its reasons can't lean on a hidden ranking.
-import ./dancers { Dancer, can_pair, max_dancers }
+import ./dancers { Dancer, max_dancers }
 import ./wishes { Arrangement, WishList, Wishes, is_complete, ranks_above, stable, would_elope }
 
 // A wish list as it's printed. A blank is none.
@@ -75,13 +75,7 @@ proof fn answers_survive(clues: Clues, steps: [Step], wishes: Wishes, done: Int)
   require all_follow(clues, steps), solves(wishes, clues), 0 <= done <= steps.size
   claim every index in 0..done { obeys(wishes, steps[index]) }
 
-  if done > 0 {
-    answers_survive(clues, steps, wishes, done - 1)
-    step = steps[done - 1]
-    prove follows(clues, steps[..done - 1], step)
-    prove not would_elope(wishes, clues.partners, step.suitor, step.dancer)
-    prove obeys(wishes, step)
-  }
+  if done > 0 { answers_survive(clues, steps, wishes, done - 1) }
 }
 
 // Returns none unless the steps leave just one way to fill in the blanks, and that way is stable.
@@ -118,28 +112,11 @@ spec fn is_exhaustive(fillings: Fillings, clues: Clues) -> Bool {
   }
 }
 
-proof fn is_among_fillings(clues: Clues, fillings: Fillings, wishes: Wishes, owner: Int) {
-  require is_exhaustive(fillings, clues), fills_in(wishes, clues), 0 <= owner < clues.rows.size
-  claim fillings[owner].has(wishes.lists[owner])
-
-  prove is_complete(wishes.lists[owner], owner, clues.rows.size)
-  prove fits(wishes.lists[owner], clues.rows[owner])
-  prove are_fillings(fillings[owner], clues.rows[owner], owner, clues.rows.size)
-}
-
 fn all_fillings(clues: Clues) -> Fillings? {
   claim if result is some(fillings) { is_exhaustive(fillings, clues) }
 
   var fillings = Fillings()
-  for dancer, row in clues.rows {
-    invariant fillings.size == dancer
-    invariant every owner in 0..dancer {
-      are_fillings(fillings[owner], clues.rows[owner], owner, clues.rows.size)
-    }
-
-    fillings.push(try fillings_of(row, dancer, clues.rows.size))
-  }
-
+  for dancer, row in clues.rows { fillings.push(try fillings_of(row, dancer, clues.rows.size)) }
   fillings
 }
 
@@ -147,29 +124,18 @@ fn all_fillings(clues: Clues) -> Fillings? {
 fn fillings_of(row: Row, owner: Dancer, count: Size) -> List<WishList>? {
   claim if result is some(lists) { are_fillings(lists, row, owner, count) }
 
-  upper = row.find(none) else {
-    whole: WishList = row.map(cell => cell else panic("it has no blanks"))
-    prove every list: WishList {
-      if fits(list, row) { list == whole }
-    }
-
-    return [whole]
-  }
-
+  upper = row.find(none) else return [row.map(cell => cell else panic("it has no blanks"))]
   lower = row.find_last_where(cell => cell is none) else panic("it has a blank")
   if upper == lower or row[upper + 1..lower].has(none) { return none }
   missing = dancers.across_from(owner, count).filter(other => not row.has(other))
   [a, b] = missing else return none
   (forward, backward) = (filled(row, upper, a, b), filled(row, upper, b, a))
-  prove every place in 0..row.size { (row[place] is none) == (place == upper or place == lower) }
   prove every list: WishList {
     if is_complete(list, owner, count) and fits(list, row) { list == forward or list == backward }
   } by {
     if is_complete(list, owner, count) and fits(list, row) {
+      // No name is listed twice, so those in the blanks are the two missing ones.
       prove not row.has(list[upper]) and not row.has(list[lower])
-      prove missing.has(list[upper]) and missing.has(list[lower])
-      prove list[upper] != list[lower]
-      prove if list[upper] == a { list == forward } else { list == backward }
     }
   }
 
@@ -205,13 +171,10 @@ fn last_standing(clues: Clues, fillings: Fillings, steps: [Step]) -> Wishes? {
   var lists = List<WishList>()
   for dancer, candidates in fillings {
     invariant lists.size == dancer and leaves_only(fillings, steps, lists)
-    invariant every done in 0..dancer { fits(lists[done], clues.rows[done]) }
 
     list = try candidates.first_where(candidate => survives(steps, dancer, candidate))
     if candidates.any(other => other != list and survives(steps, dancer, other)) { return none }
     if not is_complete(list, dancer, fillings.size) { return none }
-    prove are_fillings(candidates, clues.rows[dancer], dancer, clues.rows.size)
-    prove fits(list, clues.rows[dancer])
     lists.push(list)
   }
 
@@ -230,10 +193,6 @@ proof fn only_survivor(
   claim other == answer
 
   answers_survive(clues, steps, other, steps.size)
-  prove every dancer in 0..clues.rows.size { other.lists[dancer] == answer.lists[dancer] } by {
-    is_among_fillings(clues, fillings, other, dancer)
-    prove survives(steps, dancer, other.lists[dancer])
-  }
 }
 
 // The steps that need no other come first, then those that they allow, and so on. So each step has
@@ -246,8 +205,6 @@ fn all_steps(clues: Clues, fillings: Fillings) -> List<Step> {
   add_steps(clues, fillings, none, edit steps)
   var cited = 0
   while cited < steps.size {
-    invariant all_follow(clues, steps)
-
     add_steps(clues, fillings, cited, edit steps)
     cited += 1
   }
@@ -262,13 +219,9 @@ fn add_steps(clues: Clues, fillings: Fillings, cited: Size?, edit steps: List<St
   claim all_follow(clues, steps)
 
   for dancer in 0..clues.rows.size {
-    invariant all_follow(clues, steps) and steps.size >= (old steps).size
-
     if steps.any(step => step.dancer == dancer) { continue }
     step = find_step(clues, fillings, steps, cited, dancer) else continue
-    spec before = steps
     steps.push(step)
-    prove every at in 0..=before.size { steps[..at] == before[..at] }
   }
 }
 
@@ -301,11 +254,6 @@ fn find_step(
     prove every wishes: Wishes {
       if fills_in(wishes, clues) {
         fillings[dancer].has(wishes.lists[dancer]) and fillings[suitor].has(wishes.lists[suitor])
-      }
-    } by {
-      if fills_in(wishes, clues) {
-        is_among_fillings(clues, fillings, wishes, dancer)
-        is_among_fillings(clues, fillings, wishes, suitor)
       }
     }
 

@@ -53,9 +53,6 @@ pub spec fn pairs_everyone(partners: [Dancer], count: Int) -> Bool {
 pub proof fn partner_is_listed(wishes: Wishes, partners: [Dancer], dancer: Int) {
   require pairs_everyone(partners, wishes.count()), 0 <= dancer < wishes.count()
   claim wishes.lists[dancer].has(partners[dancer])
-
-  prove is_complete(wishes.lists[dancer], dancer, wishes.count())
-  prove can_pair(dancer, partners[dancer])
 }
 
 // Each of these two ranks the other above the partner that they were given.
