@@ -16,3 +16,17 @@
 4. A hard puzzle never has two dancers who are each other's first choice, even behind a blank.
 5. The puzzle sheet doesn't give the answer away.
 6. The same options and seed make the same puzzle, so a lost key can be made again.
+
+## Other rules that a user would notice
+- Leaders' names begin with A to M, and followers' with N to Z. They're the same in every puzzle.
+- Without options, it makes a medium pairs puzzle for 5 couples, with a fresh seed below a million.
+- In an easy puzzle, at most a third of the couples are each other's first choice.
+- A hard pairs key has, for every two couples, about three or more steps whose two dancers aren't
+  each other's best choice left.
+- For n couples, n − 1 lists have blanks if it's easy, n if it's medium, and 3n/2 if it's hard.
+  Halves are rounded down, here and in the length of a medium chain.
+- A dancer's partner is only blanked out if that partner is their first choice.
+- `--out` makes its folder if need be, always saves the key, and replaces files of the same name. It
+  lists what it saved on standard error.
+- A picture is 800 wide and as tall as it needs to be, so a long key is taller than a printed page.
+- It exits with 2 for a wrong option, and with 1 if it can't save or print.
