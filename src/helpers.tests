@@ -11,6 +11,15 @@ pub fn wishes_from(initials: Str) -> Wishes {
   Wishes { lists: initials.words().map(word => word.bytes.map(dancer_with_initial)) }
 }
 
+// The same, with _ for a blank.
+pub fn rows_from(initials: Str) -> List<List<Dancer?>> {
+  initials.words().map(word => word.bytes.map(cell_from))
+}
+
+fn cell_from(initial: u8) -> Dancer? {
+  if initial == '_' { none } else { dancer_with_initial(initial) }
+}
+
 pub fn dancer_with_initial(initial: u8) -> Dancer {
   if initial < 'N' { 2 * Int(initial - 'A') } else { 2 * Int(initial - 'N') + 1 }
 }

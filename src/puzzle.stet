@@ -1,4 +1,7 @@
 // Makes a puzzle from a recipe. Nothing here uses a port, so a recipe always gives the same puzzle.
+//
+// Sheets that are already printed rely on that. Any change to the random numbers that are drawn,
+// or to which lists and blanks are accepted, gives their seeds other puzzles.
 import random
 import ./blanks
 import ./invent { Couples, Level, has_no_sweethearts }

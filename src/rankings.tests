@@ -1,16 +1,10 @@
 import random
 import ./arrangements
-import ./helpers { dancer_with_initial, fillings_by_trying_all, shuffled_wishes }
+import ./helpers { fillings_by_trying_all, rows_from, shuffled_wishes }
 
-// Reads rows of initials with _ for a blank, for Ada, Ned, Ben and so on. Ada is with Ned, Ben is
-// with Ola, and Cal is with Pia.
+// Ada is with Ned, Ben is with Ola, and Cal is with Pia.
 fn clues_from(initials: Str) -> Clues {
-  rows: List<Row> = initials.words().map(word => word.bytes.map(cell_from))
-  Clues { rows, partners: [1, 0, 3, 2, 5, 4] }
-}
-
-fn cell_from(initial: u8) -> Dancer? {
-  if initial == '_' { none } else { dancer_with_initial(initial) }
+  Clues { rows: rows_from(initials), partners: [1, 0, 3, 2, 5, 4] }
 }
 
 test "one filled list settles the next" {
