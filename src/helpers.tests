@@ -71,6 +71,29 @@ pub fn stable_by_trying_all(lists: [List<Dancer>]) -> List<Arrangement> {
   every_arrangement(lists.size).filter(partners => nobody_leaves(lists, partners))
 }
 
+// Gale and Shapley's method: each dancer on this one's side asks down their list, and whoever is
+// asked keeps their best offer. That gives the askers their best stable partners and the others
+// their worst, so the two sides get the same result only if there's one stable arrangement.
+pub fn stable_by_asking(lists: [List<Dancer>], first_asker: Dancer) -> Arrangement {
+  var partners = List<Dancer?>.filled(lists.size, none), asked = List.filled(lists.size, 0)
+  var waiting = everyone(lists.size).filter(dancer => dancer % 2 == first_asker % 2)
+  while waiting.pop() is some(asker) {
+    other = lists[asker][asked[asker]]
+    asked[asker] += 1
+    held = partners[other]
+    if lists[other].first_where(listed => listed == asker or listed == held) != asker {
+      waiting.push(asker)
+      continue
+    }
+
+    if held is some(dropped) { waiting.push(dropped) }
+    partners[other] = asker
+    partners[asker] = other
+  }
+
+  partners.map(partner => partner else panic("the sides are the same size"))
+}
+
 // Every way to fill in the blanks that leaves the couples stable. It fills in one list at a time,
 // and gives up on a guess as soon as two dancers whose lists are done would leave together.
 pub fn fillings_by_trying_all(

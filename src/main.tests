@@ -4,25 +4,29 @@ import ./reader
 
 fn with_tool(scene: fn()) { scenarios.run(main, autostart: false, scene) }
 
-type CheckableCouples = Int where 4 <= it <= 6
+fn options_for(recipe: Recipe) -> Text {
+  "--kind {recipe.kind.name} --level {recipe.level.name} --couples {recipe.couples} --seed {recipe.seed}"
+}
 
-test "a printed puzzle has one answer, and every sentence of its key is true" (
-  kind: Kind,
-  level: Level,
-  couples: CheckableCouples,
-  seed: Int,
-) with scenarios {
-  with_tool(() => {
-    options = "--kind {kind.name} --level {level.name} --couples {couples} --seed {seed}"
-    printed = run_command("{options} --key").stdout
-    lists = match kind {
-      :pairs => reader.check_pairs_puzzle(printed)
-      :rankings => reader.check_rankings_puzzle(printed)
-    }
+fn check_printed(recipe: Recipe) {
+  printed = run_command("{options_for(recipe)} --key").stdout
+  lists = reader.check_puzzle(printed)
+  expect printed.contains("___") == (recipe.kind == :rankings)
+  expect lists.size == 2 * recipe.couples
+  if recipe.level == :hard { expect not reader.has_sweethearts(lists) }
+}
 
-    expect lists.size == 2 * couples
-    if level == :hard { expect not reader.has_sweethearts(lists) }
-  })
+test "a printed puzzle has one answer, and every sentence of its key is true" (recipe: Recipe)
+    with scenarios {
+  set_time_limit(120s)
+  with_tool(() => check_printed(recipe))
+}
+
+test "that holds for every kind, level and size" with scenarios {
+  set_time_limit(120s)
+  couples = Couples(each(4..=13))
+  recipe = Recipe { kind: each(Kind.all), level: each(Level.all), couples, seed: 5 }
+  with_tool(() => check_printed(recipe))
 }
 
 test "the seed on a sheet makes the same puzzle again, with its key" with scenarios {

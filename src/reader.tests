@@ -1,7 +1,9 @@
-// A doubting student, who has only the printed text. It finds the answers by trying everything, and
-// checks each sentence of the key. It calls none of the code that makes or solves puzzles.
+// A doubting student, who has only the printed text. It finds the answers for itself, and checks
+// each sentence of the key. It calls none of the code that makes or solves puzzles.
 import ./dancers { Dancer, everyone }
-import ./helpers { dancer_with_initial, fillings_by_trying_all, stable_by_trying_all }
+import ./helpers {
+  dancer_with_initial, fillings_by_trying_all, stable_by_asking, stable_by_trying_all,
+}
 
 pub fn between(text: Str, start: Str, end: Str) -> Text {
   (_, some(rest)) = text.cut_text(start) else panic("expected '{start}' in '{text}'")
@@ -13,11 +15,26 @@ pub fn has_sweethearts(lists: [List<Dancer>]) -> Bool {
   everyone(lists.size).any(dancer => lists[lists[dancer][0]][0] == dancer)
 }
 
-fn named(word: Str) -> Dancer { dancer_with_initial(word[0]) }
+fn named(word: Str) -> Dancer {
+  dancer = dancer_with_initial(word[0])
+  expect word.trim_suffix("'s").trim_chars(punctuation) == dancers.name(dancer)
+  dancer
+}
+
+const punctuation = ascii_set(":,.")
+
+const ordinals: List<Text> = [
+  "1st", "2nd", "3rd", "4th", "5th", "6th", "7th", "8th", "9th", "10th", "11th", "12th", "13th",
+]
 
 // The rows of the tables in this text, by dancer. A blank is none.
 fn read_rows(text: Str) -> List<List<Dancer?>> {
   lines = text.lines().filter(line => line.starts_with("  ")).map(line => line.words().list())
+  headings =
+    text.lines().filter(line => line.contains(" 1st  ")).map(line => line.words().list().join(" "))
+  places = ordinals[..lines.size / 2].join(" ")
+  expect headings == ["Leaders {places}", "Followers {places}"]
+  expect lines.map(words => named(words[0])) == everyone(lines.size).sorted_by(dancer => dancer % 2)
   lines.sorted_by(words => named(words[0])).map(words => words[1..].map(read_cell))
 }
 
@@ -25,8 +42,14 @@ fn read_cell(word: Str) -> Dancer? {
   if word.starts_with("_") { none } else { named(word) }
 }
 
+// Each list has to name everyone on the other side once.
 fn read_lists(text: Str) -> List<List<Dancer>> {
-  read_rows(text).map(row => row.map(cell => cell else panic("expected no blanks")))
+  lists = read_rows(text).map(row => row.map(cell => cell else panic("expected no blanks")))
+  for owner, list in lists {
+    expect list.sorted() == everyone(lists.size).filter(other => other % 2 != owner % 2)
+  }
+
+  lists
 }
 
 // Reads "Ada & Ned, Ben & Ola".
@@ -64,11 +87,37 @@ fn place(list: [Dancer], dancer: Dancer) -> Int { list.find(dancer) else panic("
 
 fn pair(a: Dancer, b: Dancer) -> (Dancer, Dancer) { (min(a, b), max(a, b)) }
 
+// A step's own words, with X for each name and N for each place, and without its citation.
+fn form_of(step: Str) -> Text {
+  var form: Text = step
+  if step.contains(" (") { form = form.replace(" ({between(step, " (", ")")})", "") }
+  for dancer in everyone(dancers.max_dancers) { form = form.replace(dancers.name(dancer), "X") }
+  for ordinal in ordinals { form = form.replace(" {ordinal}", " N") }
+  form
+}
+
+// There are too many arrangements to try them all for more than six couples.
+fn check_only_stable(lists: [List<Dancer>], partners: List<Dancer>) {
+  expect stable_by_asking(lists, 0) == partners and stable_by_asking(lists, 1) == partners
+  if lists.size <= 12 { expect stable_by_trying_all(lists) == [partners] }
+}
+
+// Checks a puzzle of either kind, and its key. Returns the whole lists.
+pub fn check_puzzle(printed: Str) -> List<List<Dancer>> {
+  if printed.contains("___") {
+    expect printed.contains("Fill in the blanks")
+    check_rankings_puzzle(printed)
+  } else {
+    expect printed.contains("Give every dancer one partner")
+    check_pairs_puzzle(printed)
+  }
+}
+
 // Checks a puzzle that asks for the couples, and its key. Returns the lists.
-pub fn check_pairs_puzzle(printed: Str) -> List<List<Dancer>> {
+fn check_pairs_puzzle(printed: Str) -> List<List<Dancer>> {
   lists = read_lists(printed)
   answer = read_couples(between(printed, "Answer: ", "\n"))
-  expect stable_by_trying_all(lists) == [answer]
+  check_only_stable(lists, answer)
 
   var struck = List<(Dancer, Dancer)>()
   for step in read_steps(printed) {
@@ -81,12 +130,16 @@ pub fn check_pairs_puzzle(printed: Str) -> List<List<Dancer>> {
     expect place(lists[courted], suitor) < place(lists[courted], rival)
 
     cited = read_citations(step).map(index => struck[index])
-    expect step.contains("first choice") == cited.is_empty()
+    choice = if cited.is_empty() { "first choice" } else { "best choice left" }
     expect lists[suitor].first_where(other => not cited.has(pair(suitor, other))) == courted
     expect named(words[4]) == courted and named(words[6]) == suitor
     if step.contains("each other's") {
+      expect form_of(step)
+        == "Not X & X. X and X are each other's {choice}, so X would leave X for X."
       expect lists[courted].first_where(other => not cited.has(pair(courted, other))) == suitor
     } else {
+      expect form_of(step)
+        == "Not X & X. X is X's {choice} and ranks X above X, so X would leave X for X."
       expect named(between(step, "ranks ", " above")) == suitor
       expect named(between(step, "above ", ",")) == rival
     }
@@ -101,22 +154,23 @@ pub fn check_pairs_puzzle(printed: Str) -> List<List<Dancer>> {
 
 // Reads "3rd" as place 2.
 fn read_place(word: Str) -> Int {
-  (word.trim_chars(ordinal_endings).to_int() else panic("not a place")) - 1
+  ordinals.find(word.trim_chars(punctuation)) else panic("not a place")
 }
 
-const ordinal_endings = ascii_set("stndrh.,")
+const rankings_form = "X isn't X's N choice. X ranks X above X. If X ranked X N, above X, the two would leave their partners. So X ranks X N and X N."
 
 // Checks a puzzle that asks for the blanked-out rankings, and its key. Returns the filled lists.
-pub fn check_rankings_puzzle(printed: Str) -> List<List<Dancer>> {
+fn check_rankings_puzzle(printed: Str) -> List<List<Dancer>> {
   (sheet, some(key)) = printed.cut_text("\nKey\n") else panic("expected a key")
   rows = read_rows(sheet)
   partners = read_couples(between(sheet, "Couples: ", "\n"))
   lists = read_lists(key)
   expect fillings_by_trying_all(rows, partners) == [lists]
-  expect stable_by_trying_all(lists) == [partners]
+  check_only_stable(lists, partners)
 
   var penciled = copy rows, settled = List<Dancer>()
   for step in read_steps(key) {
+    expect form_of(step) == rankings_form
     [verdict, premise, danger, outcome] =
       step.split_text(". ").map(part => part.words().list()) else panic("expected four sentences")
     (suitor, dancer, upper) = (named(verdict[0]), named(verdict[2]), read_place(verdict[3]))
