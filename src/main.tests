@@ -1,6 +1,7 @@
 // These tests run the real main on a simulated machine, and trust nothing but what it prints.
 import server/scenarios { read_file, run_command, write_file }
 import ./reader
+import ./viewer { Picture }
 
 fn with_tool(scene: fn()) { scenarios.run(main, autostart: false, scene) }
 
@@ -27,6 +28,30 @@ test "that holds for every kind, level and size" with scenarios {
   couples = Couples(each(4..=13))
   recipe = Recipe { kind: each(Kind.all), level: each(Level.all), couples, seed: 5 }
   with_tool(() => check_printed(recipe))
+}
+
+// What one run prints and saves.
+type Handout { printed: Text, sheet: Picture, key: Picture }
+
+fn handout_for(recipe: Recipe) -> Handout {
+  printed = run_command("{options_for(recipe)} --key --out class").stdout
+  stem = "class/{recipe.kind.name}-{recipe.level.name}-{recipe.couples}-seed{recipe.seed}"
+  Handout {
+    printed,
+    sheet: viewer.look_at(read_file("{stem}.svg") else panic("the sheet isn't saved")),
+    key: viewer.look_at(read_file("{stem}-key.svg") else panic("the key isn't saved")),
+  }
+}
+
+test "all that's drawn lies on the page, and clear of the rest" with scenarios {
+  set_time_limit(120s)
+  couples = Couples(each(4..=13))
+  recipe = Recipe { kind: each(Kind.all), level: each(Level.all), couples, seed: Int.min_value() }
+  with_tool(() => {
+    handout = handout_for(recipe)
+    handout.sheet.check_layout()
+    handout.key.check_layout()
+  })
 }
 
 test "the seed on a sheet makes the same puzzle again, with its key" with scenarios {
