@@ -1,5 +1,6 @@
 // These tests run the real main on a simulated machine, and trust nothing but what it prints.
 import server/scenarios { read_file, run_command, write_file }
+import ./proofreader
 import ./reader
 import ./viewer { Picture }
 
@@ -51,6 +52,17 @@ test "all that's drawn lies on the page, and clear of the rest" with scenarios {
     handout = handout_for(recipe)
     handout.sheet.check_layout()
     handout.key.check_layout()
+  })
+}
+
+test "the pictures show what's printed, with the right strikes and numbers" with scenarios {
+  set_time_limit(120s)
+  couples = Couples(each(4..=13))
+  recipe = Recipe { kind: each(Kind.all), level: each(Level.all), couples, seed: 5 }
+  with_tool(() => {
+    handout = handout_for(recipe)
+    proofreader.check_sheet(handout.sheet, handout.printed)
+    proofreader.check_key(handout.key, handout.printed)
   })
 }
 

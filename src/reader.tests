@@ -15,7 +15,7 @@ pub fn has_sweethearts(lists: [List<Dancer>]) -> Bool {
   everyone(lists.size).any(dancer => lists[lists[dancer][0]][0] == dancer)
 }
 
-fn named(word: Str) -> Dancer {
+pub fn named(word: Str) -> Dancer {
   dancer = dancer_with_initial(word[0])
   expect word.trim_suffix("'s").trim_chars(punctuation) == dancers.name(dancer)
   dancer
@@ -23,12 +23,12 @@ fn named(word: Str) -> Dancer {
 
 const punctuation = ascii_set(":,.")
 
-const ordinals: List<Text> = [
+pub const ordinals: List<Text> = [
   "1st", "2nd", "3rd", "4th", "5th", "6th", "7th", "8th", "9th", "10th", "11th", "12th", "13th",
 ]
 
 // The rows of the tables in this text, by dancer. A blank is none.
-fn read_rows(text: Str) -> List<List<Dancer?>> {
+pub fn read_rows(text: Str) -> List<List<Dancer?>> {
   lines = text.lines().filter(line => line.starts_with("  ")).map(line => line.words().list())
   headings =
     text.lines().filter(line => line.contains(" 1st  ")).map(line => line.words().list().join(" "))
@@ -43,7 +43,7 @@ fn read_cell(word: Str) -> Dancer? {
 }
 
 // Each list has to name everyone on the other side once.
-fn read_lists(text: Str) -> List<List<Dancer>> {
+pub fn read_lists(text: Str) -> List<List<Dancer>> {
   lists = read_rows(text).map(row => row.map(cell => cell else panic("expected no blanks")))
   for owner, list in lists {
     expect list.sorted() == everyone(lists.size).filter(other => other % 2 != owner % 2)
@@ -65,7 +65,7 @@ fn read_couples(text: Str) -> List<Dancer> {
 }
 
 // The key's steps, without their numbers.
-fn read_steps(text: Str) -> List<Text> {
+pub fn read_steps(text: Str) -> List<Text> {
   var steps = List<Text>()
   for line in text.lines() {
     if line.strip_prefix("{steps.size + 1}. ") is some(step) { steps.push(step) }
@@ -85,7 +85,7 @@ fn read_citations(sentence: Str) -> List<Int> {
 
 fn place(list: [Dancer], dancer: Dancer) -> Int { list.find(dancer) else panic("isn't listed") }
 
-fn pair(a: Dancer, b: Dancer) -> (Dancer, Dancer) { (min(a, b), max(a, b)) }
+pub fn pair(a: Dancer, b: Dancer) -> (Dancer, Dancer) { (min(a, b), max(a, b)) }
 
 // A step's own words, with X for each name and N for each place, and without its citation.
 fn form_of(step: Str) -> Text {
@@ -153,7 +153,7 @@ fn check_pairs_puzzle(printed: Str) -> List<List<Dancer>> {
 }
 
 // Reads "3rd" as place 2.
-fn read_place(word: Str) -> Int {
+pub fn read_place(word: Str) -> Int {
   ordinals.find(word.trim_chars(punctuation)) else panic("not a place")
 }
 

@@ -1,6 +1,7 @@
 // Someone who has only a saved picture, and sees what's where on it. It calls none of the code that
 // draws, and refuses any element or attribute that it wouldn't know how to see.
-import ./reader { between }
+import ./dancers { Dancer }
+import ./reader { between, named }
 
 pub data Area { left: Int, top: Int, right: Int, bottom: Int }
 
@@ -169,4 +170,96 @@ fn may_cover(under: Mark, over: Mark) -> Bool {
     (:text, :strike) | (:strike, :text) | (:figure, :figure) => true
     else => false
   }
+}
+
+// The marks that lie wholly in the area, in order of their tops.
+fn Picture.marks_in(self, area: Area) -> List<Mark> {
+  first = @marks.partition_point(mark => mark.area.top < area.top)
+  end = @marks.partition_point(mark => mark.area.top < area.bottom)
+  @marks[first..end].filter(mark => area.contains(mark.area))
+}
+
+// What's to the right of the area, level with it, from left to right.
+fn Picture.marks_after(self, area: Area) -> List<Mark> {
+  @marks_in(Area { ..area, left: area.right, right: @width }).sorted_by(mark => mark.area.left)
+}
+
+// Reads each couple as "Ada & Ned", or as "Ada & ___" if there's a line to write on.
+pub fn Picture.couples(self) -> List<Text> {
+  leaders = @marks.filter(mark => mark.words.ends_with(" &") and mark.words.count(" ") == 1)
+  leaders.map(leader => {
+    next = @marks_after(Area { ..leader.area, bottom: leader.area.top + 16 })[0]
+    expect next.area.left - leader.area.right < 10
+    "{leader.words} {if next.shape == :rule { "___" } else { next.words }}"
+  })
+}
+
+// How one place in a list looks. A blank has an outline, even after it's filled in.
+pub type Style = plain | blank | gold | struck | struck_in_red
+
+pub data Entry { dancer: Dancer?, style: Style, number: Int? = none }
+
+pub data DrawnList { owner: Dancer, entries: List<Entry>, boxes: List<Area> }
+
+const gold = "#ffe08a"
+const red = "#c4261d"
+
+// A list is a run of boxes, the first of which has its owner's name in white.
+pub fn Picture.lists(self) -> List<DrawnList> {
+  @marks.filter(mark => mark.shape == :box).filter_map(first => {
+    owner =
+      try @marks_in(first.area).first_where(mark => mark.shape == :text and mark.color == "white")
+    var list = DrawnList { owner: named(owner.words), entries: [], boxes: [] }
+    for box in @marks_after(first.area).filter(mark => mark.shape == :box) {
+      if box.area.left > (list.boxes.last() else first.area).right + 5 { break }
+      list.entries.push(read_entry(box, @marks_in(box.area)))
+      list.boxes.push(box.area)
+    }
+
+    some(list)
+  })
+}
+
+fn read_entry(box: Mark, inside: [Mark]) -> Entry {
+  texts = inside.filter(mark => mark.shape == :text)
+  numbers = texts.filter_map(text => text.words.to_int())
+  names = texts.filter(text => text.words.to_int() is none)
+  strikes = inside.filter(mark => mark.shape == :strike)
+  expect numbers.size <= 1 and names.size <= 1 and strikes.size <= names.size
+  style: Style = if strikes.first() is some(strike) {
+    expect box.color != gold and is_crossed_by(names[0].area, strike.area)
+    if strike.color == red { :struck_in_red } else { :struck }
+  } else if box.color == gold {
+    :gold
+  } else if box.outline == "none" {
+    :plain
+  } else {
+    :blank
+  }
+
+  expect names.all(name => (name.color == red) == (style == :struck_in_red))
+  Entry { dancer: names.first().map(name => named(name.words)), style, number: numbers.first() }
+}
+
+fn is_crossed_by(name: Area, strike: Area) -> Bool {
+  strike.left <= name.left + 2
+    and name.right - 2 <= strike.right
+    and strike.top < name.bottom
+    and name.top < strike.bottom
+}
+
+// The entries of the tables, by dancer. Each has to be in the column that's headed by its place.
+pub fn Picture.tables(self, count: Int) -> List<List<Entry>> {
+  lists = @lists()[..count].sorted_by(list => list.owner)
+  expect lists.map(list => list.owner) == dancers.everyone(count)
+  headings = @marks.filter(mark => reader.ordinals.has(mark.words))
+  for list in lists {
+    for place, box in list.boxes {
+      column = Area { ..box, top: 0 }
+      expect headings.last_where(mark => column.contains(mark.area))?.words
+        == reader.ordinals[place]
+    }
+  }
+
+  lists.map(list => list.entries)
 }
