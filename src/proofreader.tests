@@ -2,7 +2,7 @@
 // reader.tests that checks the printed text itself.
 import ./dancers { Dancer, everyone }
 import ./reader { between, named, pair }
-import ./viewer { Entry, Picture }
+import ./viewer { Card, Entry, Picture, Style }
 
 // The rows as the sheet has them, the whole lists, the couples, and the key's steps.
 type Printed {
@@ -11,11 +11,13 @@ type Printed {
   lists: List<List<Dancer>>,
   couples: List<Text>,
   steps: List<Text>,
+  verdicts: List<(Dancer, Dancer)>,
 }
 
 fn Printed.new(text: Str) -> Printed {
   (sheet, some(key)) = text.cut_text("\nKey\n") else panic("expected a key")
   has_blanks = sheet.contains("___")
+  steps = reader.read_steps(key)
   Printed {
     caption: between(sheet, "(", ")"),
     rows: reader.read_rows(sheet),
@@ -23,8 +25,15 @@ fn Printed.new(text: Str) -> Printed {
     couples: between(text, if has_blanks { "Couples: " } else { "Answer: " }, "\n")
       .split_text(", ")
       .map(couple => "{couple}"),
-    steps: reader.read_steps(key),
+    steps,
+    verdicts: steps.map(dancers_in_verdict),
   }
+}
+
+// Reads "Not Ada & Ned" or "Ada isn't Ned's 1st choice".
+fn dancers_in_verdict(step: Str) -> (Dancer, Dancer) {
+  words = step.trim_prefix("Not ").words().list()
+  (named(words[0]), named(words[2]))
 }
 
 fn Printed.has_blanks(self) -> Bool { @rows.any(row => row.has(none)) }
@@ -37,9 +46,8 @@ fn as_given(dancer: Dancer?) -> Entry {
 pub fn check_sheet(picture: Picture, text: Str) {
   printed = Printed(text)
   count = printed.rows.size
-  words = picture.marks.filter(mark => mark.shape == :text).map(mark => mark.words).join(" ")
   instructions = between(text, "\n\n", "\n\n").replace("\n", " ")
-  expect words.contains("{printed.caption} {instructions}")
+  expect picture.words().contains("{printed.caption} {instructions}")
   expect picture.lists().size == count
   expect picture.tables(count) == printed.rows.map(row => row.map(as_given))
   expect not picture.marks.any(mark => mark.shape == :strike)
@@ -63,29 +71,69 @@ pub fn check_key(picture: Picture, text: Str) {
   expect picture.marks.any(mark => mark.words == "Key · {printed.caption}")
   expect picture.couples() == printed.couples
   expect picture.tables(count) == everyone(count).map(owner => printed.answer_for(owner))
-}
+  meaning = if printed.has_blanks() { "fills in that blank" } else { "strikes out that pair" }
+  expect picture.words().contains("Each small number is the step that {meaning}.")
 
-// The dancers in each step's verdict: "Not Ada & Ned", or "Ada isn't Ned's 1st choice".
-fn Printed.verdicts(self) -> List<(Dancer, Dancer)> {
-  (first, second) = if @has_blanks() { (0, 2) } else { (1, 3) }
-  @steps.map(step => {
-    words = step.words().list()
-    (named(words[first]), named(words[second]))
-  })
+  cards = picture.cards()
+  expect cards.size == printed.steps.size
+  for index, step in printed.steps {
+    lists = if printed.has_blanks() {
+      printed.blank_lists(index)
+    } else {
+      printed.pair_lists(index)
+    }
+
+    expect cards[index] == Card { words: "{index + 1}. {step}", lists }
+  }
 }
 
 // A list in the key's answer. Each name that a step strikes out or fills in has that step's number.
 fn Printed.answer_for(self, owner: Dancer) -> List<Entry> {
-  verdicts = @verdicts()
   @lists[owner].map(dancer => {
     if @has_blanks() {
       if @rows[owner].has(dancer) { return as_given(dancer) }
-      index = verdicts.find_where(verdict => verdict.1 == owner) else panic("no step fills it in")
+      index = @verdicts.find_where(verdict => verdict.1 == owner) else panic("no step fills it in")
       return Entry { dancer, style: :blank, number: index + 1 }
     }
 
-    index = verdicts.find_where(((a, b)) => pair(a, b) == pair(owner, dancer))
+    index = @verdicts.find_where(((a, b)) => pair(a, b) == pair(owner, dancer))
       else return Entry { dancer, style: :gold }
     Entry { dancer, style: :struck, number: index + 1 }
   })
+}
+
+// A card has the suitor's list and the courted dancer's, with what the earlier steps struck out.
+fn Printed.pair_lists(self, index: Int) -> List<(Dancer, List<Entry>)> {
+  step = @steps[index]
+  (courted, suitor) = (named(between(step, ", so ", " ")), named(between(step, " for ", ".")))
+  struck = @verdicts[..=index].map(((a, b)) => pair(a, b))
+  [suitor, courted].map(owner => {
+    entries = @lists[owner].map(dancer => {
+      style: Style = match struck.find(pair(owner, dancer)) {
+        some(at) => if at == index { :struck_in_red } else { :struck }
+        none => if dancer == suitor or dancer == courted { :gold } else { :plain }
+      }
+
+      Entry { dancer, style }
+    })
+
+    (owner, entries)
+  })
+}
+
+// The suitor's list has only what's known by this step, and the other has the suitor in its blank.
+fn Printed.blank_lists(self, index: Int) -> List<(Dancer, List<Entry>)> {
+  (suitor, courted) = @verdicts[index]
+  var suitors = @rows[suitor].map(as_given)
+  if @verdicts[..index].any(verdict => verdict.1 == suitor) {
+    for place, dancer in @lists[suitor] { suitors[place].dancer = dancer }
+  }
+
+  wanted = suitors.find_where(entry => entry.dancer == courted) else panic("it isn't known yet")
+  suitors[wanted].style = :gold
+
+  var courteds = @rows[courted].map(as_given)
+  upper = reader.read_place(between(@steps[index], "'s ", " choice"))
+  courteds[upper] = Entry { dancer: suitor, style: :struck_in_red }
+  [(suitor, suitors), (courted, courteds)]
 }

@@ -184,6 +184,11 @@ fn Picture.marks_after(self, area: Area) -> List<Mark> {
   @marks_in(Area { ..area, left: area.right, right: @width }).sorted_by(mark => mark.area.left)
 }
 
+// All of its text, from top to bottom.
+pub fn Picture.words(self) -> Text {
+  @marks.filter(mark => mark.shape == :text).map(mark => mark.words).join(" ")
+}
+
 // Reads each couple as "Ada & Ned", or as "Ada & ___" if there's a line to write on.
 pub fn Picture.couples(self) -> List<Text> {
   leaders = @marks.filter(mark => mark.words.ends_with(" &") and mark.words.count(" ") == 1)
@@ -262,4 +267,26 @@ pub fn Picture.tables(self, count: Int) -> List<List<Entry>> {
   }
 
   lists.map(list => list.entries)
+}
+
+// One step of a key: its heading and reason as one line, and its lists with their owners.
+pub data Card { words: Text, lists: List<(Dancer, List<Entry>)> }
+
+// The cards, from left to right and top to bottom. Each begins with a numbered heading, and has its
+// half of the page as far as the next one.
+pub fn Picture.cards(self) -> List<Card> {
+  headings = @marks.filter(
+    mark => mark.words.cut_text(". ") is (digits, some(_)) and digits.to_int() is not none
+  )
+  headings.sorted_by(mark => (mark.area.top, mark.area.left)).map(heading => {
+    Area { left, top, .. } = heading.area
+    below = headings.first_where(other => other.area.left == left and other.area.top > top)
+    area = Area { left, top, right: left + @width / 2 - 35, bottom: below?.area.top else @height }
+    card = Picture { width: @width, height: @height, marks: @marks_in(area) }
+    lines = card.marks.filter(mark => mark.shape == :text and mark.area.left == left)
+    Card {
+      words: lines.map(line => line.words).join(" "),
+      lists: card.lists().map(list => (list.owner, list.entries)),
+    }
+  })
 }
