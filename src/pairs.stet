@@ -34,15 +34,52 @@ pub type Solution {
   claim all_follow(@wishes, @steps)
   // The key never strikes out a couple of the answer.
   claim every step in @steps { avoids(@answer, step) }
+  // It strikes out every other pair.
+  claim leaves_only(@wishes, @steps, @answer)
 
 spec fn avoids(partners: [Dancer], step: Step) -> Bool {
   step.courted < partners.size and partners[step.courted] != step.rival
 }
 
-// Take any arrangement, stable or not, that has none of the pairs that the cited steps struck out.
-// If it has this step's pair, the two dancers whom the reason names would leave their partners.
+// No earlier step struck out this choice, and the cited ones struck out all who rank above it. With
+// none cited, it's the dancer's first choice.
+spec fn is_best_left(
+  wishes: Wishes,
+  earlier: [Step],
+  cited: [Size],
+  dancer: Dancer,
+  choice: Dancer,
+) -> Bool {
+  dancer < wishes.count()
+    and wishes.lists[dancer].has(choice)
+    and not is_struck(earlier, dancer, choice)
+    and every other in wishes.lists[dancer] {
+      if wishes.prefers(dancer, other, choice) {
+        any index in cited {
+          index < earlier.size and earlier[index].strikes(dancer, other)
+        }
+      }
+    }
+}
+
+// What the reason says of the lists: "Ola is Ada's best choice left, and ranks Ada above Ben", or
+// "Ola and Ada are each other's best choice left".
+spec fn has_true_premise(wishes: Wishes, earlier: [Step], step: Step) -> Bool {
+  step.courted < wishes.count()
+    and is_best_left(wishes, earlier, step.cited, step.suitor, step.courted)
+    and wishes.prefers(step.courted, step.suitor, step.rival)
+    and (step.reason != :mutual
+      or is_best_left(wishes, earlier, step.cited, step.courted, step.suitor))
+}
+
+// The step strikes out a new pair, and its premise is true. Now take any arrangement, stable or
+// not, that has none of the pairs that the cited steps struck out. If it has this step's pair, the
+// two dancers whom the reason names would leave their partners.
 spec fn follows(wishes: Wishes, earlier: [Step], step: Step) -> Bool {
   step.courted < wishes.count()
+    and wishes.lists[step.courted].has(step.rival)
+    and not is_struck(earlier, step.courted, step.rival)
+    and has_true_premise(wishes, earlier, step)
     and (every index in step.cited { index < earlier.size })
     and every partners: Arrangement {
       if pairs_everyone(partners, wishes.count())
@@ -91,7 +128,13 @@ fn all_steps(wishes: Wishes) -> List<Step> {
   steps
 }
 
-fn is_struck(steps: [Step], a: Dancer, b: Dancer) -> Bool { steps.any(step => step.strikes(a, b)) }
+fn is_struck(steps: [Step], a: Dancer, b: Dancer) -> Bool {
+  claim result == any step in steps {
+    (step.courted, step.rival) == (a, b) or (step.rival, step.courted) == (a, b)
+  }
+
+  steps.any(step => step.strikes(a, b))
+}
 
 spec fn leaves_only(wishes: Wishes, steps: [Step], answer: [Dancer]) -> Bool {
   answer.size <= wishes.count() and every dancer in 0..answer.size {
@@ -129,9 +172,11 @@ proof fn only_survivor(wishes: Wishes, steps: [Step], answer: Arrangement, other
 fn best_left(wishes: Wishes, steps: [Step], dancer: Dancer) -> Dancer? {
   require dancer < wishes.count()
   claim if result is some(best) {
-    wishes.lists[dancer].has(best) and every other in wishes.lists[dancer] {
-      if wishes.prefers(dancer, other, best) { is_struck(steps, dancer, other) }
-    }
+    wishes.lists[dancer].has(best)
+      and not is_struck(steps, dancer, best)
+      and every other in wishes.lists[dancer] {
+        if wishes.prefers(dancer, other, best) { is_struck(steps, dancer, other) }
+      }
   }
 
   wishes.lists[dancer].first_where(other => not is_struck(steps, dancer, other))
@@ -202,6 +247,10 @@ fn cite(
   claim every index in result { index < steps.size }
   claim every index, step in steps {
     if step.clears_way(wishes, suitor, courted) { result.has(index) }
+  }
+
+  claim every index, step in steps {
+    if reason == :mutual and step.clears_way(wishes, courted, suitor) { result.has(index) }
   }
 
   var cited = List<Size>()

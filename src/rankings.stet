@@ -16,8 +16,16 @@ pub data Clues { rows: List<Row>, partners: Arrangement }
   where rows.size == partners.size <= max_dancers, every partner in partners { partner < rows.size }
 
 // Strikes out `suitor` as the name at this place in the dancer's list. It may rely on one earlier
-// step, whose index is `cited`.
-pub data Step { dancer: Dancer, place: Size, suitor: Dancer, cited: Size? }
+// step, whose index is `cited`. It concludes that `instead` has that place, and that the suitor has
+// `suitors_place`.
+pub data Step {
+  dancer: Dancer,
+  place: Size,
+  suitor: Dancer,
+  cited: Size?,
+  instead: Dancer,
+  suitors_place: Size,
+}
 
 pub type Solution {
   pub readonly clues: Clues,
@@ -33,6 +41,8 @@ pub type Solution {
   claim all_follow(@clues, @steps)
   // The key never strikes out a name where it belongs.
   claim every step in @steps { obeys(@answer, step) }
+  // What each step writes in the blanks is in the answer.
+  claim every step in @steps { has_outcome(@answer, step) }
 
 spec fn fits(list: [Dancer], row: [Dancer?]) -> Bool {
   list.size == row.size
@@ -52,16 +62,31 @@ spec fn obeys(wishes: Wishes, step: Step) -> Bool {
   step.dancer < wishes.lists.size and wishes.lists[step.dancer].get(step.place) != step.suitor
 }
 
-// Fill in the blanks in any way at all that the cited step allows. If the name is where this step
-// strikes it out, the two dancers whom the reason names would leave their partners.
+// "So Ola ranks Cal 1st and Ada 3rd."
+spec fn has_outcome(wishes: Wishes, step: Step) -> Bool {
+  step.dancer < wishes.lists.size
+    and wishes.lists[step.dancer].get(step.place) == step.instead
+    and wishes.lists[step.dancer].get(step.suitors_place) == step.suitor
+}
+
+// The step is about a blank. Fill in the blanks in any way at all that the cited step allows, and
+// the suitor ranks the dancer above their own partner. If the name is where this step strikes it
+// out, those two would leave their partners. If it isn't, the list is as the step concludes.
 spec fn follows(clues: Clues, earlier: [Step], step: Step) -> Bool {
   step.dancer < clues.rows.size
+    and step.suitor < clues.rows.size
+    and step.place < clues.rows[step.dancer].size
+    and clues.rows[step.dancer][step.place] is none
     and (step.cited is not some(cited) or cited < earlier.size)
     and every wishes: Wishes {
       if fills_in(wishes, clues)
-          and (step.cited is not some(index) or obeys(wishes, earlier[index]))
-          and not obeys(wishes, step) {
-        would_elope(wishes, clues.partners, step.suitor, step.dancer)
+          and (step.cited is not some(index) or obeys(wishes, earlier[index])) {
+        wishes.prefers(step.suitor, step.dancer, clues.partners[step.suitor])
+          and if obeys(wishes, step) {
+            has_outcome(wishes, step)
+          } else {
+            would_elope(wishes, clues.partners, step.suitor, step.dancer)
+          }
       }
     }
 }
@@ -99,9 +124,10 @@ pub fn solve(clues: Clues) -> Solution? {
 // For each dancer, the lists that their row might be.
 type Fillings = List<List<WishList>>
 
-// These lists all fit the row, and no complete list that fits it is left out.
+// There are at most two of these lists. They all fit the row, and no complete list that fits it is
+// left out.
 spec fn are_fillings(lists: [WishList], row: [Dancer?], owner: Int, count: Int) -> Bool {
-  (every list in lists { fits(list, row) }) and every list: WishList {
+  lists.size <= 2 and (every list in lists { fits(list, row) }) and every list: WishList {
     if is_complete(list, owner, count) and fits(list, row) { lists.has(list) }
   }
 }
@@ -250,7 +276,10 @@ fn find_step(
     })
 
     if not (is_tempting and is_tempted) { continue }
-    step = Step { dancer, place, suitor, cited }
+    other = fillings[dancer].first_where(list => list[place] != suitor)
+      else panic("two names are missing")
+    suitors_place = other.find(suitor) else panic("each filling has both missing names")
+    step = Step { dancer, place, suitor, cited, instead: other[place], suitors_place }
     prove every wishes: Wishes {
       if fills_in(wishes, clues) {
         fillings[dancer].has(wishes.lists[dancer]) and fillings[suitor].has(wishes.lists[suitor])

@@ -11,8 +11,8 @@ test "one filled list settles the next" {
   // Ada wants Ola, so Ola wants Cal, so Cal doesn't want Ola.
   solution = solve(clues_from("ONP ABC OPN _B_ _P_ CAB")) else panic("there's one answer")
   expect solution.steps == [
-    Step { dancer: 3, place: 0, suitor: 0, cited: none },
-    Step { dancer: 4, place: 0, suitor: 3, cited: 0 },
+    Step { dancer: 3, place: 0, suitor: 0, cited: none, instead: 4, suitors_place: 2 },
+    Step { dancer: 4, place: 0, suitor: 3, cited: 0, instead: 1, suitors_place: 2 },
   ]
   expect solution.answer.lists[3] == [4, 2, 0] and solution.answer.lists[4] == [1, 5, 3]
   expect solution.longest_chain() == 2

@@ -3,7 +3,7 @@ import ./dancers { Side, name }
 import ./pairs
 import ./puzzle { Kind, Puzzle, Recipe }
 import ./rankings
-import ./wishes { Arrangement, place_in }
+import ./wishes { Arrangement }
 
 pub const title = "Partners Who Will Stay"
 
@@ -42,23 +42,22 @@ pub fn couples(partners: Arrangement) -> List<Text> {
 pub fn explanations(made: Puzzle) -> List<Explanation> {
   match made {
     :pairs(solution) => solution.steps.map(explain_pair)
-    :rankings(solution) => solution.steps.map(step => explain_blank(solution, step))
+    :rankings(solution) => solution.steps.map(step => explain_blank(solution.clues.partners, step))
   }
 }
 
-fn explain_blank(solution: rankings.Solution, step: rankings.Step) -> Explanation {
+fn explain_blank(partners: Arrangement, step: rankings.Step) -> Explanation {
   dancer = name(step.dancer)
   suitor = name(step.suitor)
-  partner = name(solution.clues.partners[step.dancer])
-  suitors_partner = name(solution.clues.partners[step.suitor])
+  partner = name(partners[step.dancer])
+  suitors_partner = name(partners[step.suitor])
   source = if step.cited is some(index) { " ({citation([index])})" } else { "" }
-  list = solution.answer.lists[step.dancer]
   upper = ordinal(step.place)
-  lower = ordinal(place_in(list, step.suitor))
+  lower = ordinal(step.suitors_place)
   premise = "{suitor} ranks {dancer} above {suitors_partner}{source}."
   danger =
     "If {dancer} ranked {suitor} {upper}, above {partner}, the two would leave their partners."
-  outcome = "So {dancer} ranks {name(list[step.place])} {upper} and {suitor} {lower}."
+  outcome = "So {dancer} ranks {name(step.instead)} {upper} and {suitor} {lower}."
   Explanation {
     verdict: "{suitor} isn't {dancer}'s {upper} choice.",
     reason: "{premise} {danger} {outcome}",
