@@ -26,7 +26,11 @@ pub fn choose(
   level: Level,
   edit rng: Rng,
 ) -> rankings.Solution? {
-  claim if result is some(solution) { solution.answer == wishes }
+  claim if result is some(solution) {
+    solution.answer == wishes and solution.clues.partners == partners
+  }
+
+  claim if result is some(solution) and wishes.count() >= 4 { not solution.steps.is_empty() }
 
   goal = goal_for(level, wishes.count() / 2)
   var starts = everyone(wishes.count())

@@ -6,8 +6,8 @@ import random
 import ./blanks
 import ./invent { Couples, Level, has_no_sweethearts }
 import ./pairs
-import ./rankings { Row }
-import ./wishes { Arrangement, Wishes }
+import ./rankings { Row, shows_all }
+import ./wishes { Arrangement, Wishes, stable }
 
 // What the reader has to find.
 pub type Kind = pairs | rankings
@@ -20,10 +20,29 @@ pub type Puzzle = pairs(pairs.Solution) | rankings(rankings.Solution)
 // answer.
 pub data Sheet { rows: List<Row>, partners: Arrangement? }
 
+// These lists and couples are an answer to the sheet: they agree with all that it shows, and
+// they're stable.
+spec fn answers(sheet: Sheet, wishes: Wishes, partners: Arrangement) -> Bool {
+  sheet.rows.size == wishes.count()
+    and (every dancer in 0..sheet.rows.size {
+      rankings.fits(wishes.lists[dancer], sheet.rows[dancer])
+    })
+    and (sheet.partners is none or sheet.partners == partners)
+    and stable(wishes, partners)
+}
+
 pub fn make(recipe: Recipe) -> Puzzle uses nothing {
   claim result.wishes().count() == 2 * recipe.couples
   claim (result is :pairs(_)) == (recipe.kind == :pairs)
   claim if recipe.level == :hard { has_no_sweethearts(result.wishes()) }
+
+  // No other couples are stable, even if the sheet gives them.
+  claim every other: Arrangement {
+    if stable(result.wishes(), other) { other == result.partners() }
+  }
+
+  // There's something left to find.
+  claim result.sheet().partners is none or result.sheet().rows.any(row => row.has(none))
 
   var rng = random.new(recipe.seed)
   loop {
@@ -33,6 +52,7 @@ pub fn make(recipe: Recipe) -> Puzzle uses nothing {
       :pairs => if recipe.level != :hard or resists(solution) { return :pairs(solution) }
       :rankings => {
         blanked = blanks.choose(wishes, solution.answer, recipe.level, edit rng) else continue
+        prove blanked.clues.rows[blanked.steps[0].dancer].has(none)
         return :rankings(blanked)
       }
     }
@@ -53,6 +73,8 @@ pub fn Puzzle.wishes(self) -> Wishes {
 }
 
 pub fn Puzzle.partners(self) -> Arrangement {
+  claim stable(@wishes(), result)
+
   match self {
     :pairs(solution) => solution.answer
     :rankings(solution) => solution.clues.partners
@@ -60,6 +82,19 @@ pub fn Puzzle.partners(self) -> Arrangement {
 }
 
 pub fn Puzzle.sheet(self) -> Sheet {
+  // It shows just what the key's reasons start from.
+  claim match self {
+    :pairs(solution) => shows_all(result.rows, solution.wishes) and result.partners is none
+    :rankings(solution) =>
+      result.rows == solution.clues.rows and result.partners == solution.clues.partners
+  }
+
+  // It has exactly one answer, which is the key's.
+  claim answers(result, @wishes(), @partners())
+  claim every wishes: Wishes, partners: Arrangement {
+    if answers(result, wishes, partners) { wishes == @wishes() and partners == @partners() }
+  }
+
   match self {
     :pairs(solution) => Sheet { rows: rankings.rows_of(solution.wishes), partners: none }
     :rankings(solution) => Sheet { rows: solution.clues.rows, partners: solution.clues.partners }

@@ -6,8 +6,17 @@ import ./wishes { Arrangement, WishList, Wishes, is_complete, ranks_above, stabl
 // A wish list as it's printed. A blank is none.
 pub type Row = List<Dancer?>
 
-// The lists with nothing blanked out.
+// The rows are the lists, with nothing blanked out.
+pub spec fn shows_all(rows: [Row], wishes: Wishes) -> Bool {
+  rows.size == wishes.count() and every dancer in 0..rows.size {
+    rows[dancer].size == wishes.lists[dancer].size
+      and every place in 0..rows[dancer].size { rows[dancer][place] == wishes.lists[dancer][place] }
+  }
+}
+
 pub fn rows_of(wishes: Wishes) -> List<Row> {
+  claim shows_all(result, wishes)
+
   wishes.lists.map(list => list.map(listed => some(listed)))
 }
 
@@ -44,7 +53,7 @@ pub type Solution {
   // What each step writes in the blanks is in the answer.
   claim every step in @steps { has_outcome(@answer, step) }
 
-spec fn fits(list: [Dancer], row: [Dancer?]) -> Bool {
+pub spec fn fits(list: [Dancer], row: [Dancer?]) -> Bool {
   list.size == row.size
     and every place in 0..row.size { row[place] is none or row[place] == list[place] }
 }
