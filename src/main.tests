@@ -15,7 +15,11 @@ fn check_printed(recipe: Recipe) {
   lists = reader.check_puzzle(printed)
   expect printed.contains("___") == (recipe.kind == :rankings)
   expect lists.size == 2 * recipe.couples
-  if recipe.level == :hard { expect not reader.has_sweethearts(lists) }
+  if recipe.level == :hard { expect reader.sweetheart_pairs(lists) == 0 }
+  match recipe.kind {
+    :pairs => reader.check_pairs_level(printed, recipe.level)
+    :rankings => reader.check_rankings_level(printed, recipe.level)
+  }
 }
 
 test "a printed puzzle has one answer, and every sentence of its key is true" (recipe: Recipe)
@@ -73,6 +77,32 @@ test "the seed on a sheet makes the same puzzle again, with its key" with scenar
     expect not sheet.contains("Answer")
     seed = reader.between(sheet, "seed ", ")")
     expect run_command("--kind {kind} --seed {seed} --key").stdout.starts_with("{sheet}\nKey\n")
+  })
+}
+
+test "without options, each run makes a new medium pairs puzzle for five couples" with scenarios {
+  with_tool(() => {
+    seeds = List.filled_by(5, _ => {
+      reader.between(run_command("").stdout, "(pairs, medium, 5 couples, seed ", ")").to_int()
+        else panic("not a seed")
+    })
+
+    expect seeds.all(seed => 0 <= seed < 1_000_000) and Set.of(seeds).size == 5
+  })
+}
+
+test "saving replaces both pictures and lists them, and doesn't print the key" with scenarios {
+  with_tool(() => {
+    (sheet, key) = ("pairs-medium-5-seed8.svg", "pairs-medium-5-seed8-key.svg")
+    for name in [sheet, key, "other.svg"] { write_file("class/{name}", "old") }
+    saving = run_command("--seed 8 --out class")
+    expect saving.exit_code == 0 and saving.stderr == "Saved {sheet}\nSaved {key}\n"
+    expect saving.stdout == run_command("--seed 8").stdout
+    for name in [sheet, key] {
+      expect (read_file("class/{name}") else "").starts_with("<svg")
+    }
+
+    expect read_file("class/other.svg") == "old"
   })
 }
 

@@ -4,6 +4,7 @@ import ./dancers { Dancer, everyone }
 import ./helpers {
   dancer_with_initial, fillings_by_trying_all, stable_by_asking, stable_by_trying_all,
 }
+import ./invent { Level }
 
 pub fn between(text: Str, start: Str, end: Str) -> Text {
   (_, some(rest)) = text.cut_text(start) else panic("expected '{start}' in '{text}'")
@@ -11,8 +12,9 @@ pub fn between(text: Str, start: Str, end: Str) -> Text {
   inside
 }
 
-pub fn has_sweethearts(lists: [List<Dancer>]) -> Bool {
-  everyone(lists.size).any(dancer => lists[lists[dancer][0]][0] == dancer)
+// How many couples are each other's first choice.
+pub fn sweetheart_pairs(lists: [List<Dancer>]) -> Int {
+  everyone(lists.size).count(dancer => lists[lists[dancer][0]][0] == dancer) / 2
 }
 
 pub fn named(word: Str) -> Dancer {
@@ -197,6 +199,40 @@ fn check_rankings_puzzle(printed: Str) -> List<List<Dancer>> {
 
   expect not settled.is_empty() and penciled == read_rows(key)
   lists
+}
+
+// Checks what README.md and NOTES.md promise of a pairs puzzle at this level.
+pub fn check_pairs_level(printed: Str, level: Level) {
+  lists = read_lists(printed)
+  couples = lists.size / 2
+  harder_steps = read_steps(printed).count(step => not step.contains("each other's"))
+  match level {
+    :easy => expect harder_steps == 0 and 1 <= sweetheart_pairs(lists) <= couples / 3
+    :medium => expect harder_steps > 0 and sweetheart_pairs(lists) == 1
+    :hard => expect harder_steps >= couples * 3 / 2 and sweetheart_pairs(lists) == 0
+  }
+}
+
+// The same, of a rankings puzzle.
+pub fn check_rankings_level(printed: Str, level: Level) {
+  (sheet, some(key)) = printed.cut_text("\nKey\n") else panic("expected a key")
+  rows = read_rows(sheet)
+  couples = rows.size / 2
+  var chains = List<Int>()
+  for step in read_steps(key) {
+    chains.push(1 + read_citations(step).sum(index => chains[index]))
+  }
+
+  expect (rows.count(row => row.has(none)), chains.max() else 0) == match level {
+    :easy => (couples - 1, 1)
+    :medium => (couples, couples / 2)
+    :hard => (couples * 3 / 2, couples)
+  }
+
+  lists = read_lists(key)
+  for dancer, partner in read_couples(between(sheet, "Couples: ", "\n")) {
+    expect rows[dancer].has(partner) or lists[dancer][0] == partner
+  }
 }
 
 // What each text element of a picture says, in order.

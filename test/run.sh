@@ -22,3 +22,9 @@ check_largest rankings hard 19
 # Every picture is well-formed XML.
 test "$(ls pictures | wc -l)" -eq 12
 python3 -c 'import sys, xml.dom.minidom as dom; [dom.parse(name) for name in sys.argv[1:]]' pictures/*
+
+# Output that can't be written is reported.
+status=0
+"$PROGRAM" > /dev/full 2> complaint || status=$?
+test "$status" -eq 1
+test -s complaint
