@@ -28,7 +28,7 @@ test "a printed puzzle has one answer, and every sentence of its key is true" (r
   with_tool(() => check_printed(recipe))
 }
 
-test "that holds for every kind, level and size" with scenarios {
+test "the printed puzzle and key are right for every kind, level and size" with scenarios {
   set_time_limit(120s)
   couples = Couples(each(4..=13))
   recipe = Recipe { kind: each(Kind.all), level: each(Level.all), couples, seed: 5 }
@@ -48,26 +48,27 @@ fn handout_for(recipe: Recipe) -> Handout {
   }
 }
 
-test "all that's drawn lies on the page, and clear of the rest" with scenarios {
-  set_time_limit(120s)
-  couples = Couples(each(4..=13))
-  recipe = Recipe { kind: each(Kind.all), level: each(Level.all), couples, seed: Int.min_value() }
-  with_tool(() => {
-    handout = handout_for(recipe)
-    handout.sheet.check_layout()
-    handout.key.check_layout()
-  })
+fn check_pictures(recipe: Recipe) {
+  handout = handout_for(recipe)
+  handout.sheet.check_layout()
+  handout.key.check_layout()
+  proofreader.check_sheet(handout.sheet, handout.printed)
+  proofreader.check_key(handout.key, handout.printed)
 }
 
-test "the pictures show what's printed, with the right strikes and numbers" with scenarios {
+test "the pictures fit the page, and show what's printed with the right strikes and numbers" (
+  recipe: Recipe,
+) with scenarios {
   set_time_limit(120s)
-  couples = Couples(each(4..=13))
-  recipe = Recipe { kind: each(Kind.all), level: each(Level.all), couples, seed: 5 }
-  with_tool(() => {
-    handout = handout_for(recipe)
-    proofreader.check_sheet(handout.sheet, handout.printed)
-    proofreader.check_key(handout.key, handout.printed)
-  })
+  with_tool(() => check_pictures(recipe))
+}
+
+// The lowest seed makes the longest caption.
+test "the pictures are right for every kind, level and size" with scenarios {
+  set_time_limit(120s)
+  (couples, seed) = (Couples(each(4..=13)), each(5, Int.min_value()))
+  recipe = Recipe { kind: each(Kind.all), level: each(Level.all), couples, seed }
+  with_tool(() => check_pictures(recipe))
 }
 
 test "the seed on a sheet makes the same puzzle again, with its key" with scenarios {
