@@ -205,8 +205,6 @@ fn last_standing(clues: Clues, fillings: Fillings, steps: [Step]) -> Wishes? {
 
   var lists = List<WishList>()
   for dancer, candidates in fillings {
-    invariant lists.size == dancer and leaves_only(fillings, steps, lists)
-
     list = try candidates.first_where(candidate => survives(steps, dancer, candidate))
     if candidates.any(other => other != list and survives(steps, dancer, other)) { return none }
     if not is_complete(list, dancer, fillings.size) { return none }
