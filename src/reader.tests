@@ -106,11 +106,15 @@ fn check_only_stable(lists: [List<Dancer>], partners: List<Dancer>) {
 
 // Checks a puzzle of either kind, and its key. Returns the whole lists.
 pub fn check_puzzle(printed: Str) -> List<List<Dancer>> {
+  // The checks below take these instructions for granted.
+  instructions = between(printed, "\n\n", "\n\n").replace("\n", " ")
+  expect instructions.contains("ranks possible partners, best first")
+  expect instructions.contains("stable if no two dancers would both rather have each other")
   if printed.contains("___") {
-    expect printed.contains("Fill in the blanks")
+    expect instructions.contains("The couples shown here are stable. Fill in the blanks")
     check_rankings_puzzle(printed)
   } else {
-    expect printed.contains("Give every dancer one partner")
+    expect instructions.contains("Give every dancer one partner")
     check_pairs_puzzle(printed)
   }
 }
