@@ -15,7 +15,9 @@
 3. Each reason in the key follows from the visible rankings and the earlier steps that it names.
 4. A hard puzzle never has two dancers who are each other's first choice, even behind a blank.
 5. The puzzle sheet doesn't give the answer away.
-6. The same options and seed make the same puzzle, so a lost key can be made again.
+6. The same options and seed make the same puzzle, in later versions too, so a lost key can be made
+   again.
+7. The pictures show what the printed puzzle and key say, and all of it lies on the page.
 
 ## Other rules that a user would notice
 - Leaders' names begin with A to M, and followers' with N to Z. They're the same in every puzzle.

@@ -22,26 +22,41 @@ second. The line by the title has the options that make it again.
 | hard | No two dancers are each other's first choice. | No two are each other's first choice, and the chain is as long as there are couples. |
 
 ## What's proved, and what's only tested
-These are proved of the puzzle's data, for every seed and size:
-- The answer gives every dancer exactly one partner, and no two would both leave. The program makes
-  sure of that by checking each answer, and it's the check that's proved right.
-- There's no other answer: no other arrangement is stable, or no other way to fill in the blanks
-  makes the given couples stable.
-- Each step follows from the visible rankings and the earlier steps that it cites. If what it strikes
-  out were so, the two dancers whom it names would leave their partners.
-- The key never strikes out part of the answer.
-- A hard puzzle's lists have no two dancers who are each other's first choice. That the blanks fill
-  in to those same lists is checked on every run.
+These are proved of any puzzle that's made, for every seed and size:
+- The sheet has exactly one answer, and it's the key's: no other lists and couples agree with the sheet
+  and are stable. In that answer every dancer has exactly one partner, and no two would both leave.
+- The sheet shows just the rankings and couples that the key's reasons start from. A pairs sheet has no
+  couples, and a rankings sheet has at least one blank.
+- Each step follows from the visible rankings and the earlier steps that it cites. What it says of the
+  lists is true, including that two dancers are each other's best choice left. If what it strikes out
+  were so, the two dancers whom it names would leave their partners. If not, a rankings step's closing
+  "So Ola ranks…" has to hold.
+- The key never strikes out part of the answer. A pairs key strikes out every other pair, once each.
+- The couples of a rankings puzzle are the only stable ones for its lists.
+- A hard puzzle has no two dancers who are each other's first choice, even behind a blank.
+
+The proofs stop at the puzzle's data, before it's put into words or drawn, and they don't show that a
+puzzle is always made. Three things that they rely on are checked on every run, and the program would
+stop before it printed a puzzle that failed one: that the strikes leave one arrangement, that it's
+stable (by a check that's proved right), and that the blanks fill in to the lists that were invented.
 
 These are only tested:
-- The words and pictures match that data. A test reads the printed puzzle back, solves it by trying
-  everything, and checks each sentence of the key. Others compare the SVG's text with the printed one.
-- The sheet doesn't give the answer away, and a seed makes the same puzzle each time.
-- The search for all stable arrangements misses none, and the couples of a rankings puzzle are the
-  only stable ones.
-- The rest of what each level promises, and that the random search for a puzzle comes to an end.
+- The words match the data. For every kind, level and size, a test reads the printed puzzle back,
+  solves it for itself, and checks each sentence of the key, and that every blank gets filled in.
+- The pictures match the words. For the same range, a test reads the saved SVG by where its marks are:
+  each name, blank, strike, gold box, step number and card. The drawn sheet shows none of the answer.
+- All that's drawn lies on the page, and clear of the rest. The width of text is estimated for
+  Helvetica or Arial, so a much wider font could still overflow.
+- A seed makes the puzzle that it always has. Nine seeds are pinned for every kind, level and size.
+- The search for all stable arrangements misses none. That's tested in full up to 5 couples, and
+  beyond that only for each side's best arrangement.
+- The rest of what each level promises, that the random search for a puzzle comes to an end, and that
+  the checks on every run pass.
 
 ## The code
 src/puzzle.stet makes a puzzle. It has invent.stet adjust the lists until arrangements.stet finds just
 one, and blanks.stet hide some rankings. pairs.stet and rankings.stet work out the keys, and have the
 main claims. wording.stet has the sentences, for plain_text.stet and the two pictures.
+
+Three helpers in src/ check the output from outside: reader.tests reads the printed text, viewer.tests
+sees a picture, and proofreader.tests compares the two.
