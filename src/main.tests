@@ -43,8 +43,8 @@ fn handout_for(recipe: Recipe) -> Handout {
   stem = "class/{recipe.kind.name}-{recipe.level.name}-{recipe.couples}-seed{recipe.seed}"
   Handout {
     printed,
-    sheet: viewer.look_at(read_file("{stem}.svg") else panic("the sheet isn't saved")),
-    key: viewer.look_at(read_file("{stem}-key.svg") else panic("the key isn't saved")),
+    sheet: viewer.look_at(read_file("{stem}.svg") else panic("the sheet isn't saved"), :helvetica),
+    key: viewer.look_at(read_file("{stem}-key.svg") else panic("the key isn't saved"), :helvetica),
   }
 }
 
@@ -69,6 +69,15 @@ test "the pictures are right for every kind, level and size" with scenarios {
   (couples, seed) = (Couples(each(4..=13)), each(5, Int.min_value()))
   recipe = Recipe { kind: each(Kind.all), level: each(Level.all), couples, seed }
   with_tool(() => check_pictures(recipe))
+}
+
+test "the instructions aren't cut off on a machine that has no Helvetica or Arial" with scenarios {
+  with_tool(() => {
+    _ = run_command("--kind rankings --seed 1 --out class")
+    svg = read_file("class/rankings-medium-5-seed1.svg") else panic("the sheet isn't saved")
+    sheet = viewer.look_at(svg, :dejavu_sans)
+    expect sheet.marks.filter(mark => mark.area.right > sheet.width).map(mark => mark.words) == []
+  })
 }
 
 test "the seed on a sheet makes the same puzzle again, with its key" with scenarios {

@@ -29,7 +29,14 @@ pub data Mark {
 // The marks are in order of their tops.
 pub data Picture { width: Int, height: Int, marks: List<Mark> }
 
-pub fn look_at(svg: Str) -> Picture {
+// A picture doesn't carry its font. It asks for Helvetica or Arial, which are equally wide, and a
+// machine that has neither uses its own. DejaVu Sans is the usual one on Linux, and is much wider.
+pub table Typeface | bold_percent: Int {
+  helvetica        | 110
+  dejavu_sans      | 112
+}
+
+pub fn look_at(svg: Str, typeface: Typeface) -> Picture {
   elements = svg.lines()
   (width, height) = (number(elements[0], "width"), number(elements[0], "height"))
   expect attribute(elements[0], "viewBox") == "0 0 {width} {height}"
@@ -47,7 +54,12 @@ pub fn look_at(svg: Str) -> Picture {
     } else if element == "</g>" {
       origin = none
     } else {
-      mark = if origin is some([x, y]) { read_figure(element, x, y) } else { read_mark(element) }
+      mark = if origin is some([x, y]) {
+        read_figure(element, x, y)
+      } else {
+        read_mark(element, typeface)
+      }
+
       marks.push(Mark { ..mark, layer })
     }
   }
@@ -79,8 +91,8 @@ fn area_around(xs: [Int], ys: [Int], padding: Int) -> Area {
   }
 }
 
-fn read_mark(element: Str) -> Mark {
-  if element.starts_with("<text ") { return read_text(element) }
+fn read_mark(element: Str, typeface: Typeface) -> Mark {
+  if element.starts_with("<text ") { return read_text(element, typeface) }
   if element.starts_with("<rect ") {
     (left, top) = (number(element, "x"), number(element, "y"))
     (right, bottom) = (left + number(element, "width"), top + number(element, "height"))
@@ -116,11 +128,11 @@ fn read_figure(element: Str, x: Int, y: Int) -> Mark {
   Mark { shape: :figure, area, color: attribute(element, "stroke") }
 }
 
-fn read_text(element: Str) -> Mark {
+fn read_text(element: Str, typeface: Typeface) -> Mark {
   words = reader.texts_in(element)[0]
   (x, baseline, size) = (number(element, "x"), number(element, "y"), number(element, "font-size"))
-  percent = if element.contains("\"bold\"") { 110 } else { 100 }
-  width = words.char_list().sum(width_of) * size * percent / 10_000
+  percent = if element.contains("\"bold\"") { typeface.bold_percent } else { 100 }
+  width = words.char_list().sum(letter => typeface.width_of(letter)) * size * percent / 10_000
   left = if element.contains("\"middle\"") {
     x - width / 2
   } else if element.contains("\"end\"") {
@@ -134,8 +146,15 @@ fn read_text(element: Str) -> Mark {
   Mark { shape: :text, area, color: attribute(element, "fill"), words }
 }
 
-// About how wide a letter is in Helvetica or Arial, as a percentage of the font's size.
-fn width_of(letter: Char) -> Int {
+// About how wide a letter is, as a percentage of the font's size.
+fn Typeface.width_of(self, letter: Char) -> Int {
+  match self {
+    :helvetica => helvetica_width(letter)
+    :dejavu_sans => dejavu_width(letter)
+  }
+}
+
+fn helvetica_width(letter: Char) -> Int {
   match letter {
     'i' | 'j' | 'l' | '\'' => 23
     ' ' | '.' | ',' | 'f' | 't' | 'I' => 28
@@ -145,6 +164,23 @@ fn width_of(letter: Char) -> Int {
     'W' => 95
     'w' | '&' | 'A'..='Z' => 73
     else => 56
+  }
+}
+
+fn dejavu_width(letter: Char) -> Int {
+  match letter {
+    'i' | 'j' | 'l' | '\'' | 'I' | 'J' => 28
+    ' ' | '.' | ',' | '·' => 32
+    'f' | 'r' | 't' | '(' | ')' | '-' => 39
+    'c' | 's' | 'z' | '–' => 53
+    'k' | 'v' | 'x' | 'y' | 'F' | 'L' => 59
+    'a' | 'e' | 'o' | 'E' | 'P' | 'S' | 'T' | 'Y' => 62
+    'A' | 'B' | 'C' | 'K' | 'R' | 'V' | 'X' | 'Z' => 69
+    'H' | 'N' | 'U' => 75
+    'D' | 'G' | 'O' | 'Q' | '&' => 79
+    'w' | 'M' => 84
+    'm' | 'W' => 98
+    else => 64
   }
 }
 
