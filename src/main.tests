@@ -2,7 +2,7 @@
 import server/scenarios { read_file, run_command, write_file }
 import ./proofreader
 import ./reader
-import ./viewer { Picture }
+import ./viewer { Picture, Typeface }
 
 fn with_tool(scene: fn()) { scenarios.run(main, autostart: false, scene) }
 
@@ -35,25 +35,27 @@ test "the printed puzzle and key are right for every kind, level and size" with 
   with_tool(() => check_printed(recipe))
 }
 
-// What one run prints and saves.
+// What one run prints, and how the pictures that it saves look in one typeface.
 type Handout { printed: Text, sheet: Picture, key: Picture }
 
-fn handout_for(recipe: Recipe) -> Handout {
+fn handout_for(recipe: Recipe, typeface: Typeface) -> Handout {
   printed = run_command("{options_for(recipe)} --key --out class").stdout
   stem = "class/{recipe.kind.name}-{recipe.level.name}-{recipe.couples}-seed{recipe.seed}"
   Handout {
     printed,
-    sheet: viewer.look_at(read_file("{stem}.svg") else panic("the sheet isn't saved"), :helvetica),
-    key: viewer.look_at(read_file("{stem}-key.svg") else panic("the key isn't saved"), :helvetica),
+    sheet: viewer.look_at(read_file("{stem}.svg") else panic("the sheet isn't saved"), typeface),
+    key: viewer.look_at(read_file("{stem}-key.svg") else panic("the key isn't saved"), typeface),
   }
 }
 
 fn check_pictures(recipe: Recipe) {
-  handout = handout_for(recipe)
-  handout.sheet.check_layout()
-  handout.key.check_layout()
-  proofreader.check_sheet(handout.sheet, handout.printed)
-  proofreader.check_key(handout.key, handout.printed)
+  for typeface in Typeface.all {
+    handout = handout_for(recipe, typeface)
+    handout.sheet.check_layout()
+    handout.key.check_layout()
+    proofreader.check_sheet(handout.sheet, handout.printed)
+    proofreader.check_key(handout.key, handout.printed)
+  }
 }
 
 test "the pictures fit the page, and show what's printed with the right strikes and numbers" (
