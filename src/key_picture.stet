@@ -2,7 +2,7 @@
 // lists that it speaks of, as they stand at that step.
 import ./charts { Cell, Look }
 import ./dancers { Dancer, everyone }
-import ./page { Font, Frame, Page, column_step, column_width, margin, rule }
+import ./page { Font, Frame, Page, column_letters, column_step, column_width, margin, rule }
 import ./pairs
 import ./puzzle { Puzzle, Recipe }
 import ./rankings
@@ -51,7 +51,7 @@ fn draw_card(edit page: Page, index: Size, explanation: Explanation, lists: [Exc
     y += 20
   }
 
-  for line in wording.wrap(explanation.reason, 60) {
+  for line in wording.wrap(explanation.reason, column_letters) {
     y += 15
     page.text(x, y, Font { size: 12 }, line)
   }

@@ -11,6 +11,11 @@ pub const content_width = page_width - 2 * margin
 pub const column_width = 350
 pub const column_step = content_width - column_width
 
+// The most letters on a line of a paragraph, and of a column's smaller text. They leave room for
+// DejaVu Sans, which often stands in for Helvetica and Arial, and is much wider.
+const paragraph_letters = 96
+pub const column_letters = 50
+
 pub const ink = "#26222b"
 pub const faint = "#736d7a"
 pub const rule = "#c9c4ce"
@@ -114,7 +119,7 @@ pub fn Page.heading(edit self, words: Str) {
 }
 
 pub fn Page.paragraph(edit self, words: Str) {
-  for line in wording.wrap(words, 114) {
+  for line in wording.wrap(words, paragraph_letters) {
     @text(margin, @y + 15, Font { size: 14 }, line)
     @y += 19
   }
