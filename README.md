@@ -15,6 +15,9 @@ Build it with `stet build`, which writes tmp/main.
 rankings-medium-6-seed42-key.svg. A puzzle has 4 to 13 couples, and the largest usually takes under a
 second. The line by the title has the options that make it again.
 
+Give each puzzle in a handout its own seed. A pairs sheet and a rankings sheet with the same level,
+size and seed usually have the same lists, and then each shows the other's answer.
+
 | Level | `--kind pairs`: find the couples | `--kind rankings`: fill in the blanks |
 |-|-|-|
 | easy | Keep pairing off two who are each other's best choice left. | Each list can be filled in from what's printed. |
