@@ -1,24 +1,7 @@
 # Notes
 
 ## Open questions about the spec
-- **May two puzzles with one seed give each other away?** Today they can. With `--seed 1`, the rankings
-  sheet prints the couples that the pairs sheet asks for, and the pairs sheet prints what's behind the
-  blanks. That's so for most seeds at easy and medium, and for some at hard. Mixing the kind into the
-  seed would end it, but would break rule 6 for one kind's printed sheets. So README.md only warns.
-- **May a blank be filled in by a trick?** A dancer's partner is only blanked out if that partner is
-  their first choice, so a reader who notices can fill in such a list without thinking about stability.
-  That's about two thirds of an easy puzzle's lists with blanks, and all of them in one easy puzzle in
-  ten at 5 couples. At hard it's about a quarter. Choosing other blanks would break rule 6 too.
-- **Should a picture be split into printed pages?** It's 800 wide and as tall as it needs to be. On
-  Letter paper most keys take more than one page, as does a sheet from 7 couples (8 for rankings).
-  A browser prints it all, but may break the page in the middle of a line.
-- **What may the reader assume when rankings are blanked out?** Only that the printed arrangement is
-  stable. It's also the only stable one, so a reader who assumes that gets the same answer. Stability
-  can settle at most two blanks in one list, so a list has either two blanks or none.
-- **What is an "impossible pair" in a puzzle whose couples are printed?** We take it to be a name and
-  a blank that it can't fill. The reason names the two dancers who would then leave their partners.
-- **How large is a puzzle?** The spec doesn't say. It has 4 to 13 couples. With fewer, the three
-  levels can't all be made, and with more, two dancers would share an initial.
+None.
 
 ## Rules that must always hold
 1. In the answer, every dancer has exactly one partner, and no two dancers would both leave theirs.
@@ -29,6 +12,9 @@
 6. The same options and seed make the same puzzle, in later versions too, so a lost key can be made
    again.
 7. The pictures show what the printed puzzle and key say, and all of it lies on the page.
+8. No two sheets in a class have the same answer.
+9. A sheet's marking entry, seed and key all belong to that sheet's puzzle.
+10. Splitting into pages loses, repeats and cuts nothing.
 
 ## Other rules that a user would notice
 - Leaders' names begin with A to M, and followers' with N to Z. They're the same in every puzzle.
@@ -38,6 +24,33 @@
   each other's best choice left.
 - For n couples, n − 1 lists have blanks if it's easy, n if it's medium, and 3n/2 if it's hard.
   Halves are rounded down, here and in the length of a medium chain.
+- A reader who fills in blanks need only assume that the printed couples are stable. A list has two
+  blanks or none, and a dancer's partner is only blanked out if that partner is their first choice.
+- A rankings key strikes out a name and a blank that it can't fill, and names the two dancers who
+  would then leave their partners.
+- A single puzzle's pictures are 800 wide and as tall as they need to be, and aren't split into pages.
 - `--out` makes its folder if need be, always saves the key, and replaces files of the same name. It
   lists what it saved on standard error.
 - It exits with 2 for a wrong option, and with 1 if it can't save or print.
+
+### A class set
+- `--class N` makes 1 to 100 numbered sheets of one kind, level and size. More than 24 for pairs at
+  4 couples is a wrong option, and the message gives 24. A refusal saves nothing and prints no sheet.
+- Sheet 1 is the first seed's puzzle. Each next seed is tried in turn, and skipped if an earlier sheet
+  has its answer, as the marking list writes it. After the largest seed comes 0.
+- The sheets are printed in order, with an empty line between them. Each has `sheet 3` in place of
+  `seed 42`, and then `Name: ` and 20 underscores. Standard error has `First seed 42`.
+- `--key` adds the marking list in place of the reasons: `Answers`, and a line for each sheet with its
+  number, seed and couples. For rankings it has each list with blanks, in the sheet's order, with the
+  missing names from left to right.
+- `--out` saves sheets.html, answers.html and keys.html in a folder such as
+  pairs-medium-5-seed42-class30, in place of the two pictures. Each is a self-contained web page of
+  SVG pages, with no scripts. Sheets and keys have all that a single puzzle's pictures have.
+- A sheet has a line for a name. It takes one page up to 6 couples, and at most two beyond that, with
+  both sides' lists on the first. Neither sheets.html nor its printout shows a seed.
+- The marking list and the keys show their seeds. The list for 30 pairs sheets at 5 couples takes one
+  page.
+- With a browser's usual settings, each page prints on one side of Letter or A4, with no empty sides.
+  Each sheet and key starts a new page, and each of its pages says `Sheet 3, page 1 of 2`.
+- No page break cuts a table, a card or a marking entry, or parts a heading from what it heads. Text
+  is no smaller, for the page's width, than in a single puzzle's pictures.
