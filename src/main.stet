@@ -1,6 +1,7 @@
-// The command line: reads the options, makes one puzzle, and prints and saves it.
+// The command line: reads the options, makes one puzzle or a class set, and prints and saves it.
 import cli
 import io
+import ./class_set { ClassSize }
 import ./invent { Couples, Level }
 import ./key_picture
 import ./plain_text
@@ -13,15 +14,19 @@ data Options {
   level: Level = :medium,  // how hard it is
   couples: Couples = 5,    // how many couples are at the dance
   seed: Int?,              // makes the same puzzle again; without it, each run makes a new one
+  class: ClassSize?,       // make this many numbered sheets, each with a different answer
   key: Bool,               // print the key after the puzzle
   out: cli.File?,          // also save the sheet and its key in this folder, as SVG
 }
+  where class is not some(size) or class_set.has_enough_answers(kind, couples, size),
+    "4 couples pair off in only 24 ways, so --class can be at most 24"
 
 Options is cli.Cli {
   kind as "--kind",
   level as "--level",
   couples as "--couples N",
   seed as "--seed N",
+  class as "--class N",
   out as "--out FOLDER"
 }
 
@@ -31,6 +36,19 @@ const fresh_seeds = 1_000_000
 fn run(options: Options) {
   seed = options.seed else Random.below(fresh_seeds)
   recipe = Recipe { kind: options.kind, level: options.level, couples: options.couples, seed }
+  match options.class {
+    some(size) => run_class(options, recipe, size)
+    none => run_single(options, recipe)
+  }
+}
+
+fn run_class(_options: Options, first: Recipe, size: ClassSize) {
+  class = class_set.make(first, size)
+  io.print_error("First seed {first.seed}")
+  io.write_stdout(plain_text.class_sheets(class))
+}
+
+fn run_single(options: Options, recipe: Recipe) {
   made = puzzle.make(recipe)
   if options.out is some(folder) { save_pictures(folder.path(), recipe, made) }
   io.write_stdout(plain_text.sheet(recipe, made.sheet()))

@@ -1,5 +1,5 @@
 // These tests run the real main on a simulated machine, and trust nothing but what it prints.
-import server/scenarios { read_file, run_command, write_file }
+import server/scenarios { CommandResult, read_file, run_command, write_file }
 import ./proofreader
 import ./reader
 import ./viewer { Picture, Typeface }
@@ -148,5 +148,72 @@ test "a folder that can't be made is reported" with scenarios {
     write_file("taken", "")
     failure = run_command("--out taken")
     expect failure.exit_code == 1 and failure.stdout == "" and failure.stderr.contains("taken")
+  })
+}
+
+// A sheet of a class, as a run for its seed alone prints it, with its key.
+type Single { seed: Int, printed: Text }
+
+// Makes a class the slow way, as a teacher would have to without --class.
+fn one_at_a_time(first: Recipe, size: Int) -> List<Single> {
+  var singles = List<Single>(), answers = Set<Text>(), seed = first.seed
+  while singles.size < size {
+    printed = run_command("{options_for(Recipe { ..first, seed })} --key").stdout
+    answers.add(reader.answer_to_mark(printed))
+    if answers.size > singles.size { singles.push(Single { seed, printed }) }
+    seed = seed.checked_add(1) else 0
+  }
+
+  singles
+}
+
+fn check_printed_class(first: Recipe, size: Int) {
+  var sheets = List<Text>()
+  for index, single in one_at_a_time(first, size) {
+    heading = "sheet {index + 1})\nName: ____________________"
+    sheets.push(single.printed.cut_text("\nKey\n").0.replace("seed {single.seed})", heading))
+  }
+
+  expect run_command("{options_for(first)} --class {size}")
+    == CommandResult { stdout: sheets.join("\n"), stderr: "First seed {first.seed}\n" }
+}
+
+type FewSheets = Int where 1 <= it <= 3
+
+test "a class has each next seed's sheet, with a number in place of the seed" (
+  first: Recipe,
+  size: FewSheets,
+) with scenarios {
+  set_time_limit(120s)
+  with_tool(() => check_printed_class(first, size))
+}
+
+test "a class skips repeated answers, and goes on from the largest seed to 0" with scenarios {
+  set_time_limit(120s)
+  seed = each(-3, Int.max_value() - 3)
+  first = Recipe { kind: each(Kind.all), level: each(Level.all), couples: 4, seed }
+  with_tool(() => check_printed_class(first, 24))
+}
+
+test "the first seed on standard error makes the same class again" with scenarios {
+  with_tool(() => {
+    fresh = run_command("--class 3")
+    seed = reader.between(fresh.stderr, "First seed ", "\n")
+    expect run_command("--class 3 --seed {seed}") == fresh
+  })
+}
+
+test "a class that can't be made is refused, and nothing is printed or saved" with scenarios {
+  with_tool(() => {
+    (options, hint) = each(
+      ("--couples 4 --seed 1 --class 25", "24"),
+      ("--couples 4 --level hard --class 100", "24"),
+      ("--class 0", "--class"),
+      ("--kind rankings --class 101", "100"),
+    )
+
+    refusal = run_command("{options} --key --out handouts")
+    expect refusal.exit_code == 2 and refusal.stdout == "" and refusal.stderr.contains(hint)
+    scenarios.main_host().edit_disk(disk => { expect disk.files.is_empty() })
   })
 }

@@ -1,6 +1,7 @@
 // A puzzle and its key as text for a terminal.
+import ./class_set { Assignment }
 import ./dancers { Side, name }
-import ./puzzle { Puzzle, Recipe, Sheet }
+import ./puzzle { Kind, Puzzle, Recipe, Sheet }
 import ./rankings { Row }
 import ./wishes { Arrangement }
 import ./wording
@@ -8,9 +9,23 @@ import ./wording
 const line_width = 80
 
 pub fn sheet(recipe: Recipe, given: Sheet) -> Text {
+  "{wording.title} ({wording.caption(recipe)})\n\n{question(recipe.kind, given)}"
+}
+
+pub fn class_sheets(class: [Assignment]) -> Text {
+  sheets = class.map(assignment => {
+    Assignment { number, recipe, made } = assignment
+    heading = "{wording.title} ({wording.numbered_caption(recipe, number)})"
+    "{heading}\nName: {"_".repeat(20)}\n\n{question(recipe.kind, made.sheet())}"
+  })
+
+  sheets.join("\n")
+}
+
+// All of a sheet but its heading.
+fn question(kind: Kind, given: Sheet) -> Text {
   var blocks: List<Text> = [
-    "{wording.title} ({wording.caption(recipe)})",
-    wording.wrap("{wording.stability} {wording.task(recipe.kind)}", line_width).join("\n"),
+    wording.wrap("{wording.stability} {wording.task(kind)}", line_width).join("\n"),
     tables(given.rows),
   ]
   if given.partners is some(partners) { blocks.push("Couples: {couples(partners)}") }

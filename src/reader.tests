@@ -239,6 +239,24 @@ pub fn check_rankings_level(printed: Str, level: Level) {
   }
 }
 
+// What a marker needs from a printed puzzle and its key: the couples, or else the names that go in
+// each list's blanks.
+pub fn answer_to_mark(printed: Str) -> Text {
+  if not printed.contains("___") { return between(printed, "Answer: ", "\n") }
+  lines = printed.lines().filter(line => line.starts_with("  ")).map(line => line.words().list())
+  var lists = List<Text>()
+  for index, row in lines[..lines.size / 2] {
+    var names = List<Text>()
+    for at, word in row {
+      if word == "___" { names.push(lines[lines.size / 2 + index][at]) }
+    }
+
+    if not names.is_empty() { lists.push("{row[0]} {names.join(", ")}") }
+  }
+
+  lists.join("; ")
+}
+
 // What each text element of a picture says, in order.
 pub fn texts_in(picture: Str) -> List<Text> {
   elements = picture.lines().filter(line => line.starts_with("<text"))

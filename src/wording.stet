@@ -23,8 +23,13 @@ pub table legend(kind: Kind) -> Str {
 pub data Explanation { verdict: Text, reason: Text }
 
 // This has all that's needed to make the puzzle again.
-pub fn caption(recipe: Recipe) -> Text {
-  "{recipe.kind.name}, {recipe.level.name}, {recipe.couples} couples, seed {recipe.seed}"
+pub fn caption(recipe: Recipe) -> Text { "{sort_of(recipe)}, seed {recipe.seed}" }
+
+// A sheet in a class has no seed, since a student could make the key from it.
+pub fn numbered_caption(recipe: Recipe, number: Int) -> Text { "{sort_of(recipe)}, sheet {number}" }
+
+fn sort_of(recipe: Recipe) -> Text {
+  "{recipe.kind.name}, {recipe.level.name}, {recipe.couples} couples"
 }
 
 // A place in a list, counted from 0. No list is long enough to need "21st".
@@ -37,6 +42,24 @@ pub table ordinal(place: Int) -> Text {
 
 pub fn couples(partners: Arrangement) -> List<Text> {
   Side.leaders.members(partners.size).map(leader => "{name(leader)} & {name(partners[leader])}")
+}
+
+// What the reader has to find, on one line: the couples, or the names in each list's blanks.
+pub fn answer(made: Puzzle) -> Text {
+  match made {
+    :pairs(solution) => couples(solution.answer).join(", ")
+    :rankings(solution) => filled_blanks(solution).join("; ")
+  }
+}
+
+// Gives "Ben: Quin, Ned" for each list that has blanks, with the leaders first, as on the sheet.
+fn filled_blanks(solution: rankings.Solution) -> List<Text> {
+  rows = solution.clues.rows
+  owners = Side.all.flat_map(side => side.members(rows.size))
+  owners.filter(owner => rows[owner].has(none)).map(owner => {
+    missing = solution.answer.lists[owner].filter(dancer => not rows[owner].has(dancer))
+    "{name(owner)}: {missing.map(name).join(", ")}"
+  })
 }
 
 pub fn explanations(made: Puzzle) -> List<Explanation> {

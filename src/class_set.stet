@@ -1,0 +1,37 @@
+// Chooses the puzzles for a class, so that no two students have the same answer.
+import ./puzzle { Puzzle, Recipe }
+import ./wording
+
+pub type ClassSize = Int where 1 <= it <= 100
+
+// One student's puzzle, with the number on its sheet and the recipe that makes it.
+pub data Assignment { number: Int, recipe: Recipe, made: Puzzle }
+
+// Four couples pair off in only 24 ways. Every other kind and size has more answers than a class
+// has sheets.
+pub fn has_enough_answers(kind: puzzle.Kind, couples: Int, size: ClassSize) -> Bool {
+  kind != :pairs or couples > 4 or size <= 24
+}
+
+// Tries each seed in turn from the first recipe's, and skips any whose answer is taken.
+pub fn make(first: Recipe, size: ClassSize) -> List<Assignment> uses nothing {
+  require has_enough_answers(first.kind, first.couples, size)
+
+  var class = List<Assignment>(), seed = first.seed
+  while class.size < size {
+    recipe = Recipe { ..first, seed }
+    made = puzzle.make(recipe)
+    answer = wording.answer(made)
+    if class.all(earlier => wording.answer(earlier.made) != answer) {
+      class.push(Assignment { number: class.size + 1, recipe, made })
+    }
+
+    seed = next_seed(seed)
+  }
+
+  class
+}
+
+fn next_seed(seed: Int) -> Int {
+  if seed == Int.max_value() { 0 } else { seed + 1 }
+}
