@@ -35,3 +35,8 @@ pub fn make(first: Recipe, size: ClassSize) -> List<Assignment> uses nothing {
 fn next_seed(seed: Int) -> Int {
   if seed == Int.max_value() { 0 } else { seed + 1 }
 }
+
+// Its line in the marking list.
+pub fn Assignment.marking_entry(self) -> Text {
+  "Sheet {@number} (seed {@recipe.seed}): {wording.answer(@made)}"
+}

@@ -15,7 +15,7 @@ data Options {
   couples: Couples = 5,    // how many couples are at the dance
   seed: Int?,              // makes the same puzzle again; without it, each run makes a new one
   class: ClassSize?,       // make this many numbered sheets, each with a different answer
-  key: Bool,               // print the key after the puzzle
+  key: Bool,               // print the key after the puzzle, or the marking list after a class
   out: cli.File?,          // also save the sheet and its key in this folder, as SVG
 }
   where class is not some(size) or class_set.has_enough_answers(kind, couples, size),
@@ -42,10 +42,11 @@ fn run(options: Options) {
   }
 }
 
-fn run_class(_options: Options, first: Recipe, size: ClassSize) {
+fn run_class(options: Options, first: Recipe, size: ClassSize) {
   class = class_set.make(first, size)
   io.print_error("First seed {first.seed}")
   io.write_stdout(plain_text.class_sheets(class))
+  if options.key { io.write_stdout("\n{plain_text.marking_list(class)}") }
 }
 
 fn run_single(options: Options, recipe: Recipe) {

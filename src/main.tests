@@ -168,19 +168,118 @@ fn one_at_a_time(first: Recipe, size: Int) -> List<Single> {
 }
 
 fn check_printed_class(first: Recipe, size: Int) {
-  var sheets = List<Text>()
+  var sheets = List<Text>(), entries = ""
   for index, single in one_at_a_time(first, size) {
     heading = "sheet {index + 1})\nName: ____________________"
     sheets.push(single.printed.cut_text("\nKey\n").0.replace("seed {single.seed})", heading))
+    answer = reader.answer_to_mark(single.printed)
+    entries.add("Sheet {index + 1} (seed {single.seed}): {answer}\n")
   }
 
-  expect run_command("{options_for(first)} --class {size}")
-    == CommandResult { stdout: sheets.join("\n"), stderr: "First seed {first.seed}\n" }
+  (stdout, stderr) = (sheets.join("\n"), "First seed {first.seed}\n")
+  expect run_command("{options_for(first)} --class {size}") == CommandResult { stdout, stderr }
+  expect run_command("{options_for(first)} --class {size} --key")
+    == CommandResult { stdout: "{stdout}\nAnswers\n\n{entries}", stderr }
+}
+
+const two_sheets = """
+  Partners Who Will Stay (pairs, medium, 5 couples, sheet 1)
+  Name: ____________________
+
+  Each dancer ranks possible partners, best first. An arrangement is stable if no
+  two dancers would both rather have each other than the partners they were given.
+  Give every dancer one partner from the other side, so that the arrangement is
+  stable. There is exactly one way.
+
+  Leaders    1st  2nd  3rd  4th  5th
+    Ada:     Rex  Pia  Quin Ola  Ned
+    Ben:     Ola  Ned  Rex  Pia  Quin
+    Cal:     Pia  Ned  Ola  Rex  Quin
+    Dot:     Ned  Quin Pia  Rex  Ola
+    Eli:     Rex  Ola  Ned  Pia  Quin
+
+  Followers  1st  2nd  3rd  4th  5th
+    Ned:     Ada  Ben  Cal  Dot  Eli
+    Ola:     Eli  Ada  Dot  Ben  Cal
+    Pia:     Ada  Ben  Dot  Cal  Eli
+    Quin:    Eli  Dot  Ada  Cal  Ben
+    Rex:     Eli  Ada  Ben  Dot  Cal
+
+  Partners Who Will Stay (pairs, medium, 5 couples, sheet 2)
+  Name: ____________________
+
+  Each dancer ranks possible partners, best first. An arrangement is stable if no
+  two dancers would both rather have each other than the partners they were given.
+  Give every dancer one partner from the other side, so that the arrangement is
+  stable. There is exactly one way.
+
+  Leaders    1st  2nd  3rd  4th  5th
+    Ada:     Quin Ola  Rex  Ned  Pia
+    Ben:     Pia  Ned  Ola  Quin Rex
+    Cal:     Pia  Ned  Rex  Ola  Quin
+    Dot:     Quin Pia  Ned  Ola  Rex
+    Eli:     Rex  Ola  Quin Ned  Pia
+
+  Followers  1st  2nd  3rd  4th  5th
+    Ned:     Ben  Ada  Cal  Eli  Dot
+    Ola:     Ben  Eli  Cal  Dot  Ada
+    Pia:     Eli  Cal  Dot  Ada  Ben
+    Quin:    Dot  Ben  Eli  Ada  Cal
+    Rex:     Ben  Dot  Eli  Ada  Cal
+
+  """
+
+test "a class's sheets are printed in order, each with a line for a name" with scenarios {
+  with_tool(() => {
+    expect run_command("--seed 42 --class 2")
+      == CommandResult { stdout: two_sheets, stderr: "First seed 42\n" }
+  })
+}
+
+test "the marking list has each sheet's seed, and its couples or missing names" with scenarios {
+  (first, entries) = each(
+    (
+      Recipe { kind: :pairs, level: :medium, couples: 4, seed: 1 },
+      """
+        Sheet 1 (seed 1): Ada & Pia, Ben & Quin, Cal & Ned, Dot & Ola
+        Sheet 2 (seed 2): Ada & Quin, Ben & Ola, Cal & Ned, Dot & Pia
+        Sheet 3 (seed 3): Ada & Ola, Ben & Pia, Cal & Quin, Dot & Ned
+        Sheet 4 (seed 5): Ada & Ned, Ben & Pia, Cal & Ola, Dot & Quin
+        """,
+    ),
+    (
+      Recipe { kind: :rankings, level: :medium, couples: 4, seed: 1 },
+      """
+        Sheet 1 (seed 1): Ben: Quin, Ned; Cal: Ned, Pia; Dot: Ola, Quin; Ned: Ben, Ada
+        Sheet 2 (seed 2): Cal: Ola, Quin; Dot: Pia, Quin; Pia: Dot, Ada; Quin: Cal, Ben
+        """,
+    ),
+    (
+      Recipe { kind: :pairs, level: :hard, couples: 4, seed: 9223372036854775807 },
+      """
+        Sheet 1 (seed 9223372036854775807): Ada & Quin, Ben & Ned, Cal & Ola, Dot & Pia
+        Sheet 2 (seed 0): Ada & Pia, Ben & Quin, Cal & Ola, Dot & Ned
+        """,
+    ),
+    (
+      Recipe { kind: :rankings, level: :hard, couples: 7, seed: 3 },
+      """
+        Sheet 1 (seed 3): Ada: Ned, Tia; Cal: Pia, Ned; Dot: Tia, Sam; Gus: Tia, Ola; Ned: Cal, Ada; Ola: Gus, Fay; Pia: Ada, Cal; Quin: Fay, Cal; Rex: Gus, Ada; Tia: Ada, Gus
+        """,
+    ),
+  )
+
+  size = entries.lines().size
+  with_tool(() => {
+    printed = run_command("{options_for(first)} --class {size} --key").stdout
+    expect printed.ends_with("\n\nAnswers\n\n{entries}\n")
+    check_printed_class(first, size)
+  })
 }
 
 type FewSheets = Int where 1 <= it <= 3
 
-test "a class has each next seed's sheet, with a number in place of the seed" (
+test "a class has each next seed's sheet and answer, with a number in place of the seed" (
   first: Recipe,
   size: FewSheets,
 ) with scenarios {

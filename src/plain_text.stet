@@ -46,6 +46,10 @@ pub fn key(made: Puzzle) -> Text {
   "Key\n\n{steps}\n{answer}\n"
 }
 
+pub fn marking_list(class: [Assignment]) -> Text {
+  "Answers\n\n{class.map(assignment => assignment.marking_entry()).join("\n")}\n"
+}
+
 fn couples(partners: Arrangement) -> Text { wording.couples(partners).join(", ") }
 
 fn tables(rows: [Row]) -> Text { Side.all.map(side => table_of(side, rows)).join("\n\n") }
