@@ -60,34 +60,48 @@ fn frame_at(first: Frame, column: Int) -> Frame {
 
 fn center_of(first: Frame, column: Int) -> Int { first.x + column * first.width + first.width / 2 }
 
-// Draws everyone's wish list. The two sides are next to each other if there's room.
-pub fn draw_lists(edit page: Page, rows: [List<Cell>]) {
+const row_height = 32
+
+// What a side's table takes up besides its rows.
+const above_rows = 47
+const below_rows = 6
+
+// Draws everyone's wish list. The two sides are next to each other if there's room. If they aren't,
+// and they have to end by `bottom`, their rows may be closer together.
+pub fn draw_lists(edit page: Page, rows: [List<Cell>], bottom: Int? = none) {
   if rows.size / 2 <= 6 {
     top = page.y
-    draw_side(edit page, margin, column_width, :leaders, rows)
+    draw_side(edit page, margin, column_width, row_height, :leaders, rows)
     page.y = top
-    draw_side(edit page, margin + column_step, column_width, :followers, rows)
+    draw_side(edit page, margin + column_step, column_width, row_height, :followers, rows)
   } else {
-    for side in Side.all { draw_side(edit page, margin, content_width, side, rows) }
+    height = match bottom {
+      some(end) => min(row_height, (end - page.y - 2 * (above_rows + below_rows)) / rows.size)
+      none => row_height
+    }
+
+    for side in Side.all {
+      draw_side(edit page, margin, content_width, height, side, rows)
+    }
   }
 }
 
-fn draw_side(edit page: Page, x: Int, width: Int, side: Side, rows: [List<Cell>]) {
+fn draw_side(edit page: Page, x: Int, width: Int, height: Int, side: Side, rows: [List<Cell>]) {
   couples = rows.size / 2
-  frame = Frame { x, y: 0, width: width / (couples + 1), height: 32 }
+  frame = Frame { x, y: 0, width: width / (couples + 1), height }
   page.text(x, page.y + 26, Font { size: 16, color: color_of(side), weight: "bold" }, side.title)
   for place in 0..couples {
     font = Font { size: 11, color: faint, anchor: :middle }
     page.text(center_of(frame, place + 1), page.y + 42, font, wording.ordinal(place))
   }
 
-  page.y += 47
+  page.y += above_rows
   for dancer in side.members(rows.size) {
     draw_list(edit page, Frame { ..frame, y: page.y }, 14, dancer, rows[dancer])
     page.y += frame.height
   }
 
-  page.y += 6
+  page.y += below_rows
 }
 
 // Draws a couple for each leader. If the partners aren't given, there's a line to write each one

@@ -1,7 +1,8 @@
 // The command line: reads the options, makes one puzzle or a class set, and prints and saves it.
 import cli
 import io
-import ./class_set { ClassSize }
+import ./class_files
+import ./class_set { Assignment, ClassSize }
 import ./invent { Couples, Level }
 import ./key_picture
 import ./plain_text
@@ -16,7 +17,8 @@ data Options {
   seed: Int?,              // makes the same puzzle again; without it, each run makes a new one
   class: ClassSize?,       // make this many numbered sheets, each with a different answer
   key: Bool,               // print the key after the puzzle, or the marking list after a class
-  out: cli.File?,          // also save the sheet and its key in this folder, as SVG
+  // also save the sheet and its key in this folder, as SVG, or a class as web pages
+  out: cli.File?,
 }
   where class is not some(size) or class_set.has_enough_answers(kind, couples, size),
     "4 couples pair off in only 24 ways, so --class can be at most 24"
@@ -45,6 +47,7 @@ fn run(options: Options) {
 fn run_class(options: Options, first: Recipe, size: ClassSize) {
   class = class_set.make(first, size)
   io.print_error("First seed {first.seed}")
+  if options.out is some(folder) { save_class(folder.path(), first, class) }
   io.write_stdout(plain_text.class_sheets(class))
   if options.key { io.write_stdout("\n{plain_text.marking_list(class)}") }
 }
@@ -57,8 +60,21 @@ fn run_single(options: Options, recipe: Recipe) {
 }
 
 // The files are named for the recipe, so that one puzzle never replaces another.
+fn stem_for(recipe: Recipe) -> Text {
+  "{recipe.kind.name}-{recipe.level.name}-{recipe.couples}-seed{recipe.seed}"
+}
+
+fn save_class(folder: Path, first: Recipe, class: [Assignment]) {
+  subfolder = "{stem_for(first)}-class{class.size}"
+  io.make_folders("{folder}/{subfolder}")
+  for (name, contents) in [("sheets.html", class_files.sheets(class))] {
+    io.save("{folder}/{subfolder}/{name}", contents)
+    io.print_error("Saved {subfolder}/{name}")
+  }
+}
+
 fn save_pictures(folder: Path, recipe: Recipe, made: Puzzle) {
-  stem = "{recipe.kind.name}-{recipe.level.name}-{recipe.couples}-seed{recipe.seed}"
+  stem = stem_for(recipe)
   io.make_folders(folder)
   save(folder, "{stem}.svg", sheet_picture.draw(recipe, made.sheet()))
   save(folder, "{stem}-key.svg", key_picture.draw(recipe, made))

@@ -146,7 +146,7 @@ test "the drawn sheet shows what the printed one does, and no more" with scenari
 test "a folder that can't be made is reported" with scenarios {
   with_tool(() => {
     write_file("taken", "")
-    failure = run_command("--out taken")
+    failure = run_command(each("--out taken", "--class 2 --out taken"))
     expect failure.exit_code == 1 and failure.stdout == "" and failure.stderr.contains("taken")
   })
 }
@@ -314,5 +314,73 @@ test "a class that can't be made is refused, and nothing is printed or saved" wi
     refusal = run_command("{options} --key --out handouts")
     expect refusal.exit_code == 2 and refusal.stdout == "" and refusal.stderr.contains(hint)
     scenarios.main_host().edit_disk(disk => { expect disk.files.is_empty() })
+  })
+}
+
+fn saved_for_class(first: Recipe, size: Int, name: Str) -> Text {
+  stem = "{first.kind.name}-{first.level.name}-{first.couples}-seed{first.seed}"
+  read_file("sets/{stem}-class{size}/{name}") else panic("{name} isn't saved")
+}
+
+// Compares each sheet's pages with what its seed makes alone.
+fn check_saved_class(first: Recipe, size: Int, typeface: Typeface) {
+  expect run_command("{options_for(first)} --class {size} --out sets").exit_code == 0
+  var sheets = viewer.look_at_pages(saved_for_class(first, size, "sheets.html"), typeface)
+  for index, single in one_at_a_time(first, size) {
+    alone = handout_for(Recipe { ..first, seed: single.seed }, typeface)
+    sheet = viewer.take_pages(edit sheets, "Sheet {index + 1}")
+    proofreader.check_sheet_pages(sheet, index + 1, alone.sheet, alone.printed)
+  }
+
+  expect sheets.is_empty()
+}
+
+test "a class's pages have all that its single pictures have, for every kind and size"
+    with scenarios {
+  set_time_limit(120s)
+  (couples, seed) = (Couples(each(4..=13)), Int.min_value())
+  first = Recipe { kind: each(Kind.all), level: :hard, couples, seed }
+  with_tool(() => check_saved_class(first, 1, each(Typeface.all)))
+}
+
+test "each sheet of a class has its own pages" (first: Recipe) with scenarios {
+  set_time_limit(120s)
+  with_tool(() => check_saved_class(first, 2, :dejavu_sans))
+}
+
+// Seed 4 has the same couples as an earlier one, so from there the seeds and numbers differ.
+test "the pages stay with their sheets after a seed is skipped" with scenarios {
+  first = Recipe { kind: :pairs, level: :medium, couples: 4, seed: 1 }
+  with_tool(() => check_saved_class(first, 5, :helvetica))
+}
+
+test "the sheets' file doesn't have a seed" with scenarios {
+  with_tool(() => {
+    first = Recipe {
+      kind: each(Kind.all),
+      level: :easy,
+      couples: Couples(each(4, 9)),
+      seed: 987650,
+    }
+
+    _ = run_command("{options_for(first)} --class 3 --key --out sets")
+    sheets = saved_for_class(first, 3, "sheets.html")
+    expect not sheets.contains("98765") and not sheets.lower_ascii().contains("seed")
+  })
+}
+
+test "saving a class replaces its files and lists them, and saves no single pictures"
+    with scenarios {
+  with_tool(() => {
+    names = ["sheets.html"].map(name => "pairs-medium-5-seed42-class2/{name}")
+    for name in names { write_file("sets/{name}", "old") }
+    listing = names.map(name => "Saved {name}\n").join("")
+    expect run_command("--seed 42 --class 2 --out sets")
+      == CommandResult { stdout: two_sheets, stderr: "First seed 42\n{listing}" }
+    for name in names {
+      expect (read_file("sets/{name}") else "").starts_with("<!doctype html>")
+    }
+
+    scenarios.main_host().edit_disk(disk => { expect disk.files.size == names.size })
   })
 }

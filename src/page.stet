@@ -29,8 +29,12 @@ pub type Anchor = start | middle | end
 
 pub data Font { size: Int, color: Text = ink, weight: Text = "normal", anchor: Anchor = :start }
 
-// The next block begins at `y`.
-pub type Page { marks: List<Html>, pub y: Int }
+// Marks that have to stay on one side of the paper, and the heights that they lie between.
+pub data Block { top: Int, bottom: Int, marks: List<Html> }
+
+// `marks` has what's been drawn since the last of the `finished` blocks. The next part begins at
+// `y`.
+pub type Page { finished: List<Block> = [], marks: List<Html>, pub y: Int }
 
 // Begins a page with the title, and a line below it.
 pub fn Page.new(subtitle: Str) -> Page {
@@ -43,10 +47,26 @@ pub fn Page.new(subtitle: Str) -> Page {
   page
 }
 
+// On paper, a new page may begin here. All that's been drawn has to lie above `y`.
+pub fn Page.allow_break(edit self) {
+  @finished.push(@open_block())
+  @marks = []
+}
+
+fn Page.open_block(self) -> Block {
+  Block { top: @finished.last()?.bottom else margin, bottom: @y, marks: @marks }
+}
+
+pub fn Page.blocks(self) -> List<Block> { @finished + [@open_block()] }
+
 pub fn Page.text(edit self, x: Int, baseline: Int, font: Font, words: Str) {
-  @marks.push("""
+  @marks.push(text_mark(x, baseline, font, words))
+}
+
+pub fn text_mark(x: Int, baseline: Int, font: Font, words: Str) -> Html {
+  """
     <text x="{x}" y="{baseline}" font-size="{font.size}" font-weight="{font.weight}" text-anchor="{font.anchor.name}" fill="{font.color}">{words}</text>
-    """)
+    """
 }
 
 pub fn Page.line(edit self, from: (Int, Int), to: (Int, Int), color: Str) {
@@ -113,6 +133,12 @@ fn Page.figure(edit self, left: Int, top: Int, figure: Figure, color: Str) {
     """)
 }
 
+// Draws a line for the reader's name, beside the title.
+pub fn Page.name_line(edit self) {
+  @text(520, 66, Font { size: 14, anchor: :end }, "Name:")
+  @line((526, 68), (margin + content_width, 68), ink)
+}
+
 pub fn Page.heading(edit self, words: Str) {
   @text(margin, @y + 28, Font { size: 16, weight: "bold" }, words)
   @y += 38
@@ -129,13 +155,18 @@ pub fn Page.paragraph(edit self, words: Str) {
 
 // The page is as tall as what's on it.
 pub fn Page.svg(self) -> Text {
-  height = @y + margin
-  document: Html = """
+  source_of(picture(@y + margin, @blocks().flat_map(block => block.marks)))
+}
+
+pub fn picture(height: Int, marks: [Html]) -> Html {
+  """
     <svg xmlns="http://www.w3.org/2000/svg" width="{page_width}" height="{height}" viewBox="0 0 {page_width} {height}" font-family="Helvetica, Arial, 'Liberation Sans', sans-serif">
     <title>{wording.title}</title>
     <rect width="{page_width}" height="{height}" fill="white"/>
-    {@marks}
+    {marks}
     </svg>
     """
-  document.text().replace("><", ">\n<") + "\n"
 }
+
+// Puts each element on a line of its own.
+pub fn source_of(document: Html) -> Text { document.text().replace("><", ">\n<") + "\n" }

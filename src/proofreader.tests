@@ -137,3 +137,50 @@ fn Printed.blank_lists(self, index: Int) -> List<(Dancer, List<Entry>)> {
   courteds[upper] = Entry { dancer: suitor, style: :struck_in_red }
   [(suitor, suitors), (courted, courteds)]
 }
+
+// A mark's words and size, wherever it is. A box's height is left out, as a sheet's rows may be
+// closer together on paper.
+fn looks_of(picture: Picture) -> List<Text> {
+  looks = picture.marks.map(mark => {
+    height = if mark.shape == :box { 0 } else { mark.area.bottom - mark.area.top }
+    "{mark.shape} '{mark.words}' {mark.color} {mark.area.left} {mark.area.right} {height}"
+  })
+
+  looks.sorted()
+}
+
+// A class's sheet has just what the single picture has, at the same size, but for its caption and a
+// line for a name. `text` is what the sheet's own seed prints.
+pub fn check_sheet_pages(pages: [Picture], number: Int, single: Picture, text: Str) {
+  printed = Printed(text)
+  caption = "{printed.caption.cut_text("seed").0}sheet {number}"
+  expect pages.size <= if printed.rows.size <= 12 { 1 } else { 2 }
+  expect pages[0].lists().size == printed.rows.size
+
+  var whole = viewer.taped(pages)
+  check_sheet(whole, text.replace(printed.caption, caption))
+  label =
+    whole.marks.remove(whole.marks.find_where(mark => mark.words == "Name:") else panic("no name"))
+  line =
+    whole.marks.remove(whole.marks.find_where(mark => mark.shape == :rule) else panic("no line"))
+  expect (line.area.top - label.area.bottom).abs() < 5 and line.area.right - label.area.right > 200
+
+  whole.marks.retain(mark => mark.words != caption)
+  captionless = single.marks.filter(mark => mark.words != printed.caption)
+  expect looks_of(whole) == looks_of(Picture { ..single, marks: captionless })
+  for page in pages { check_nothing_parted(page, printed.rows.size / 2) }
+}
+
+// Each heading on the page has all that it heads, and none of that is there without its heading.
+fn check_nothing_parted(page: Picture, couples: Int) {
+  texts = page.marks.map(mark => mark.words)
+  expect page.couples().size == if texts.has("The couples") { couples } else { 0 }
+
+  squares = page.marks.count(mark => mark.shape == :box and mark.outline == "#c9c4ce")
+  has_grid = texts.has("Cross out the pairs that can't last")
+  expect squares == if has_grid { couples * couples } else { 0 }
+
+  sides = texts.count(words => words == "Leaders" or words == "Followers")
+  expect texts.count(words => reader.ordinals.has(words)) == sides * couples
+  expect page.lists().size == sides * couples + 2 * page.cards().size
+}

@@ -13,6 +13,10 @@ fn Area.overlaps(self, other: Area) -> Bool {
   @left < other.right and other.left < @right and @top < other.bottom and other.top < @bottom
 }
 
+fn Area.moved(self, x: Int, y: Int) -> Area {
+  Area { left: @left + x, top: @top + y, right: @right + x, bottom: @bottom + y }
+}
+
 // A rule is a level line, and a strike is a slanting one.
 pub type Shape = text | box | rule | strike | figure
 
@@ -43,28 +47,66 @@ pub fn look_at(svg: Str, typeface: Typeface) -> Picture {
   expect elements[2] == "<rect width=\"{width}\" height=\"{height}\" fill=\"white\"/>"
   expect elements.last() == "</svg>"
 
-  var marks = List<Mark>(), origin: List<Int>? = none
+  var marks = List<Mark>(), groups = List<List<Int>>()
   for layer, element in elements[3..elements.size - 1] {
     for part in element.split_text("=\"").list().reversed()[1..] {
       expect known_attributes.has(part.words().last() else "")
     }
 
     if element.starts_with("<g ") {
-      origin = numbers_in(between(element, "\"translate(", ")\""))
+      groups.push(numbers_in(between(element, "\"translate(", ")\"")))
     } else if element == "</g>" {
-      origin = none
+      expect groups.pop() is not none
     } else {
-      mark = if origin is some([x, y]) {
-        read_figure(element, x, y)
-      } else {
-        read_mark(element, typeface)
-      }
-
-      marks.push(Mark { ..mark, layer })
+      mark = read_mark(element, typeface)
+      area = mark.area.moved(groups.sum(shift => shift[0]), groups.sum(shift => shift[1]))
+      marks.push(Mark { ..mark, area, layer })
     }
   }
 
   Picture { width, height, marks: marks.sorted_by(mark => mark.area.top) }
+}
+
+// The pages of a web page, whose body has to be nothing else. Each has to fit on Letter paper,
+// which is shorter for its width than A4.
+pub fn look_at_pages(html: Str, typeface: Typeface) -> List<Picture> {
+  expect ["<script", "<link", "url(", "@import"].all(outside => not html.contains(outside))
+  sources = between(html, "<body>\n", "</body>").split_text("</svg>\n").list()
+  expect sources.last() == ""
+  pages = sources[..sources.size - 1].map(source => look_at("{source}</svg>", typeface))
+  for page in pages {
+    page.check_layout()
+    expect page.height * 85 < page.width * 110 and page.marks.size > 1
+  }
+
+  pages
+}
+
+// Takes the pages that say they're this owner's off the top of the pile, without their labels.
+pub fn take_pages(edit pile: List<Picture>, owner: Str) -> List<Picture> {
+  var pages = List<Picture>()
+  count = between("{pile[0].words()}.", "{owner}, page 1 of ", ".").to_int() else panic("no count")
+  for number in 1..=count {
+    var page = pile.remove(0)
+    expect page.marks.pop()?.words == "{owner}, page {number} of {count}"
+    pages.push(page)
+  }
+
+  pages
+}
+
+// The pages, taped together one below another.
+pub fn taped(pages: [Picture]) -> Picture {
+  var whole = Picture { width: pages[0].width, height: 0, marks: [] }
+  for page in pages {
+    for mark in page.marks {
+      whole.marks.push(Mark { ..mark, area: mark.area.moved(0, whole.height) })
+    }
+
+    whole.height += page.height
+  }
+
+  whole
 }
 
 const known_attributes: List<Text> = [
@@ -93,6 +135,10 @@ fn area_around(xs: [Int], ys: [Int], padding: Int) -> Area {
 
 fn read_mark(element: Str, typeface: Typeface) -> Mark {
   if element.starts_with("<text ") { return read_text(element, typeface) }
+  if element.starts_with("<circle ") or element.starts_with("<path ") {
+    return read_figure(element)
+  }
+
   if element.starts_with("<rect ") {
     (left, top) = (number(element, "x"), number(element, "y"))
     (right, bottom) = (left + number(element, "width"), top + number(element, "height"))
@@ -114,16 +160,15 @@ fn read_mark(element: Str, typeface: Typeface) -> Mark {
   }
 }
 
-// Reads the head or the limbs of a stick figure, in a group that's moved by x and y.
-fn read_figure(element: Str, x: Int, y: Int) -> Mark {
+// Reads the head or the limbs of a stick figure.
+fn read_figure(element: Str) -> Mark {
   if element.starts_with("<circle ") {
-    area =
-      area_around([x + number(element, "cx")], [y + number(element, "cy")], number(element, "r"))
+    area = area_around([number(element, "cx")], [number(element, "cy")], number(element, "r"))
     return Mark { shape: :figure, area, color: attribute(element, "fill") }
   }
 
   points = numbers_in(attribute(element, "d").replace("M", " ").replace("L", " ")).chunks(2).list()
-  (xs, ys) = (points.map(point => x + point[0]), points.map(point => y + point[1]))
+  (xs, ys) = (points.map(point => point[0]), points.map(point => point[1]))
   area = area_around(xs, ys, number(element, "stroke-width") / 2)
   Mark { shape: :figure, area, color: attribute(element, "stroke") }
 }

@@ -1,0 +1,14 @@
+// The web pages that a teacher prints for a class.
+import ./class_set { Assignment }
+import ./paper
+import ./sheet_picture
+import ./wording
+
+pub fn sheets(class: [Assignment]) -> Text {
+  pages = class.flat_map(assignment => {
+    Assignment { number, recipe, made } = assignment
+    paper.pages(sheet_picture.numbered(recipe, number, made.sheet()), "Sheet {number}")
+  })
+
+  paper.web_page(wording.title, pages)
+}
