@@ -67,7 +67,7 @@ const above_rows = 47
 const below_rows = 6
 
 // Draws everyone's wish list. The two sides are next to each other if there's room. If they aren't,
-// and they have to end by `bottom`, their rows may be closer together.
+// and they have to end by `bottom`, their rows may be closer together, and no break parts them.
 pub fn draw_lists(edit page: Page, rows: [List<Cell>], bottom: Int? = none) {
   if rows.size / 2 <= 6 {
     top = page.y
@@ -80,9 +80,9 @@ pub fn draw_lists(edit page: Page, rows: [List<Cell>], bottom: Int? = none) {
       none => row_height
     }
 
-    for side in Side.all {
-      draw_side(edit page, margin, content_width, height, side, rows)
-    }
+    draw_side(edit page, margin, content_width, height, :leaders, rows)
+    if bottom is none { page.allow_break() }
+    draw_side(edit page, margin, content_width, height, :followers, rows)
   }
 }
 

@@ -1,5 +1,6 @@
 // The web pages that a teacher prints for a class.
 import ./class_set { Assignment }
+import ./key_picture
 import ./paper
 import ./sheet_picture
 import ./wording
@@ -11,4 +12,13 @@ pub fn sheets(class: [Assignment]) -> Text {
   })
 
   paper.web_page(wording.title, pages)
+}
+
+pub fn keys(class: [Assignment]) -> Text {
+  pages = class.flat_map(assignment => {
+    Assignment { number, recipe, made } = assignment
+    paper.pages(key_picture.drawing(recipe, made), "Sheet {number}")
+  })
+
+  paper.web_page("Keys · {wording.title}", pages)
 }

@@ -11,15 +11,20 @@ import ./wording { Explanation }
 // A dancer's list on a card.
 type Excerpt { owner: Dancer, cells: List<Cell> }
 
-pub fn draw(recipe: Recipe, made: Puzzle) -> Text {
+pub fn draw(recipe: Recipe, made: Puzzle) -> Text { drawing(recipe, made).svg() }
+
+pub fn drawing(recipe: Recipe, made: Puzzle) -> Page {
   var page = Page("Key · {wording.caption(recipe)}")
   count = made.wishes().count()
   page.heading("The couples")
   charts.draw_couples(edit page, count, made.partners())
+  page.allow_break()
   charts.draw_lists(edit page, everyone(count).map(owner => final_cells(made, owner)))
+  page.allow_break()
   page.paragraph(wording.legend(recipe.kind))
   explanations = wording.explanations(made)
   for first in 0..explanations.size by 2 {
+    page.allow_break()
     var bottom = page.y
     for index in first..min(first + 2, explanations.size) {
       bottom = max(bottom, draw_card(edit page, index, explanations[index], excerpts(made, index)))
@@ -28,7 +33,7 @@ pub fn draw(recipe: Recipe, made: Puzzle) -> Text {
     page.y = bottom
   }
 
-  page.svg()
+  page
 }
 
 // Draws a card in the left or the right column, and returns where it ends.

@@ -67,10 +67,13 @@ fn stem_for(recipe: Recipe) -> Text {
 fn save_class(folder: Path, first: Recipe, class: [Assignment]) {
   subfolder = "{stem_for(first)}-class{class.size}"
   io.make_folders("{folder}/{subfolder}")
-  for (name, contents) in [("sheets.html", class_files.sheets(class))] {
-    io.save("{folder}/{subfolder}/{name}", contents)
-    io.print_error("Saved {subfolder}/{name}")
-  }
+  save_in(folder, subfolder, "sheets.html", class_files.sheets(class))
+  save_in(folder, subfolder, "keys.html", class_files.keys(class))
+}
+
+fn save_in(folder: Path, subfolder: Str, name: Str, web_page: Str) {
+  io.save("{folder}/{subfolder}/{name}", web_page)
+  io.print_error("Saved {subfolder}/{name}")
 }
 
 fn save_pictures(folder: Path, recipe: Recipe, made: Puzzle) {

@@ -322,17 +322,20 @@ fn saved_for_class(first: Recipe, size: Int, name: Str) -> Text {
   read_file("sets/{stem}-class{size}/{name}") else panic("{name} isn't saved")
 }
 
-// Compares each sheet's pages with what its seed makes alone.
+// Compares each sheet's and key's pages with what its seed makes alone.
 fn check_saved_class(first: Recipe, size: Int, typeface: Typeface) {
   expect run_command("{options_for(first)} --class {size} --out sets").exit_code == 0
   var sheets = viewer.look_at_pages(saved_for_class(first, size, "sheets.html"), typeface)
+  var keys = viewer.look_at_pages(saved_for_class(first, size, "keys.html"), typeface)
   for index, single in one_at_a_time(first, size) {
     alone = handout_for(Recipe { ..first, seed: single.seed }, typeface)
     sheet = viewer.take_pages(edit sheets, "Sheet {index + 1}")
     proofreader.check_sheet_pages(sheet, index + 1, alone.sheet, alone.printed)
+    key = viewer.take_pages(edit keys, "Sheet {index + 1}")
+    proofreader.check_key_pages(key, alone.key, alone.printed)
   }
 
-  expect sheets.is_empty()
+  expect sheets.is_empty() and keys.is_empty()
 }
 
 test "a class's pages have all that its single pictures have, for every kind and size"
@@ -372,7 +375,7 @@ test "the sheets' file doesn't have a seed" with scenarios {
 test "saving a class replaces its files and lists them, and saves no single pictures"
     with scenarios {
   with_tool(() => {
-    names = ["sheets.html"].map(name => "pairs-medium-5-seed42-class2/{name}")
+    names = ["sheets.html", "keys.html"].map(name => "pairs-medium-5-seed42-class2/{name}")
     for name in names { write_file("sets/{name}", "old") }
     listing = names.map(name => "Saved {name}\n").join("")
     expect run_command("--seed 42 --class 2 --out sets")

@@ -171,6 +171,15 @@ pub fn check_sheet_pages(pages: [Picture], number: Int, single: Picture, text: S
   for page in pages { check_nothing_parted(page, printed.rows.size / 2) }
 }
 
+// A class's key has just what the single picture has, and each card is whole on one page.
+pub fn check_key_pages(pages: [Picture], single: Picture, text: Str) {
+  whole = viewer.taped(pages)
+  check_key(whole, text)
+  expect looks_of(whole) == looks_of(single)
+  expect pages.flat_map(page => page.cards()) == single.cards()
+  for page in pages { check_nothing_parted(page, single.couples().size) }
+}
+
 // Each heading on the page has all that it heads, and none of that is there without its heading.
 fn check_nothing_parted(page: Picture, couples: Int) {
   texts = page.marks.map(mark => mark.words)
