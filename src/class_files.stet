@@ -1,7 +1,9 @@
 // The web pages that a teacher prints for a class.
+import ./answers_picture
 import ./class_set { Assignment }
 import ./key_picture
 import ./paper
+import ./puzzle { Recipe }
 import ./sheet_picture
 import ./wording
 
@@ -12,6 +14,11 @@ pub fn sheets(class: [Assignment]) -> Text {
   })
 
   paper.web_page(wording.title, pages)
+}
+
+pub fn answers(first: Recipe, class: [Assignment]) -> Text {
+  pages = paper.pages(answers_picture.drawing(first, class), "Answers")
+  paper.web_page("Answers · {wording.title}", pages)
 }
 
 pub fn keys(class: [Assignment]) -> Text {

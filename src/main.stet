@@ -68,6 +68,7 @@ fn save_class(folder: Path, first: Recipe, class: [Assignment]) {
   subfolder = "{stem_for(first)}-class{class.size}"
   io.make_folders("{folder}/{subfolder}")
   save_in(folder, subfolder, "sheets.html", class_files.sheets(class))
+  save_in(folder, subfolder, "answers.html", class_files.answers(first, class))
   save_in(folder, subfolder, "keys.html", class_files.keys(class))
 }
 

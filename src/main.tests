@@ -322,9 +322,19 @@ fn saved_for_class(first: Recipe, size: Int, name: Str) -> Text {
   read_file("sets/{stem}-class{size}/{name}") else panic("{name} isn't saved")
 }
 
+// Returns how many pages the marking list takes.
+fn check_marking_list(first: Recipe, size: Int, printed: Str, typeface: Typeface) -> Int {
+  var pile = viewer.look_at_pages(saved_for_class(first, size, "answers.html"), typeface)
+  pages = viewer.take_pages(edit pile, "Answers")
+  expect pile.is_empty()
+  proofreader.check_marking_pages(pages, printed)
+  pages.size
+}
+
 // Compares each sheet's and key's pages with what its seed makes alone.
 fn check_saved_class(first: Recipe, size: Int, typeface: Typeface) {
-  expect run_command("{options_for(first)} --class {size} --out sets").exit_code == 0
+  printed = run_command("{options_for(first)} --class {size} --key --out sets").stdout
+  _ = check_marking_list(first, size, printed, typeface)
   var sheets = viewer.look_at_pages(saved_for_class(first, size, "sheets.html"), typeface)
   var keys = viewer.look_at_pages(saved_for_class(first, size, "keys.html"), typeface)
   for index, single in one_at_a_time(first, size) {
@@ -357,6 +367,24 @@ test "the pages stay with their sheets after a seed is skipped" with scenarios {
   with_tool(() => check_saved_class(first, 5, :helvetica))
 }
 
+test "a marking list for 30 pairs sheets at 5 couples takes one page, and a longer one is split"
+    with scenarios {
+  set_time_limit(120s)
+  (kind, couples, size, pages) = each(
+    (Kind.pairs, Couples(5), 30, 1),
+    (Kind.pairs, Couples(5), 100, 3),
+    (Kind.rankings, Couples(8), 30, 2),
+  )
+
+  first = Recipe { kind, level: :medium, couples, seed: each(42, Int.min_value()) }
+  with_tool(() => {
+    printed = run_command("{options_for(first)} --class {size} --key --out sets").stdout
+    for typeface in Typeface.all {
+      expect check_marking_list(first, size, printed, typeface) == pages
+    }
+  })
+}
+
 test "the sheets' file doesn't have a seed" with scenarios {
   with_tool(() => {
     first = Recipe {
@@ -375,7 +403,9 @@ test "the sheets' file doesn't have a seed" with scenarios {
 test "saving a class replaces its files and lists them, and saves no single pictures"
     with scenarios {
   with_tool(() => {
-    names = ["sheets.html", "keys.html"].map(name => "pairs-medium-5-seed42-class2/{name}")
+    names = ["sheets.html", "answers.html", "keys.html"].map(
+      name => "pairs-medium-5-seed42-class2/{name}"
+    )
     for name in names { write_file("sets/{name}", "old") }
     listing = names.map(name => "Saved {name}\n").join("")
     expect run_command("--seed 42 --class 2 --out sets")

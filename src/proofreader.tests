@@ -193,3 +193,26 @@ fn check_nothing_parted(page: Picture, couples: Int) {
   expect texts.count(words => reader.ordinals.has(words)) == sides * couples
   expect page.lists().size == sides * couples + 2 * page.cards().size
 }
+
+// The pages have each printed entry once, in order, and whole on one page. An entry begins at the
+// margin, and its later lines are indented.
+pub fn check_marking_pages(pages: [Picture], text: Str) {
+  (_, some(printed)) = text.cut_text("\nAnswers\n\n") else panic("expected a marking list")
+  var entries = List<Text>()
+  for index, page in pages {
+    texts = page.marks.filter(mark => mark.shape == :text)
+    lines = if index == 0 { texts[3..] } else { texts[..] }
+    expect (index > 0 or texts[2].words == "Answers") and lines[0].words.starts_with("Sheet ")
+    for line in lines {
+      if line.area.left == lines[0].area.left {
+        entries.push(line.words)
+      } else {
+        edit entry = entries[entries.size - 1]
+        expect entry.ends_with(if entry.contains("&") { "," } else { ";" })
+        entry.add(" {line.words}")
+      }
+    }
+  }
+
+  expect entries.join("\n") + "\n" == printed
+}

@@ -44,11 +44,16 @@ pub fn couples(partners: Arrangement) -> List<Text> {
   Side.leaders.members(partners.size).map(leader => "{name(leader)} & {name(partners[leader])}")
 }
 
+pub table answer_separator(kind: Kind) -> Str {
+  :pairs    => ","
+  :rankings => ";"
+}
+
 // What the reader has to find, on one line: the couples, or the names in each list's blanks.
 pub fn answer(made: Puzzle) -> Text {
   match made {
-    :pairs(solution) => couples(solution.answer).join(", ")
-    :rankings(solution) => filled_blanks(solution).join("; ")
+    :pairs(solution) => couples(solution.answer).join("{answer_separator(:pairs)} ")
+    :rankings(solution) => filled_blanks(solution).join("{answer_separator(:rankings)} ")
   }
 }
 
@@ -136,15 +141,18 @@ expect citation([4]) == "step 5"
 expect citation([0, 1, 3, 4, 5, 9]) == "steps 1, 2, 4–6, 10"
 
 // Breaks text at spaces into lines of at most `width` characters.
-pub fn wrap(text: Str, width: Int) -> List<Text> {
+pub fn wrap(text: Str, width: Int) -> List<Text> { wrap_parts(text.words().list(), width) }
+
+// The same, for parts that each have to stay on one line.
+pub fn wrap_parts(parts: [Str], width: Int) -> List<Text> {
   var lines = List<Text>(), line = ""
-  for word in text.words() {
+  for part in parts {
     if line.is_empty() {
-      line = word
-    } else if line.char_count() + 1 + word.char_count() <= width {
-      line.add(" {word}")
+      line = part
+    } else if line.char_count() + 1 + part.char_count() <= width {
+      line.add(" {part}")
     } else {
-      lines.push(replace(edit line, word))
+      lines.push(replace(edit line, part))
     }
   }
 

@@ -1,0 +1,40 @@
+// A class's marking list, drawn for paper.
+import ./class_set { Assignment }
+import ./page { Font, Page, margin }
+import ./puzzle { Recipe }
+import ./wording
+
+// Names and digits are wider than a paragraph's letters. There's still room for the 30th entry at
+// 5 couples on one line, whatever its seed, so that a class of 30 takes one page.
+const entry_letters = 92
+
+// How far in an entry's later lines begin.
+const indent = 12
+
+pub fn drawing(first: Recipe, class: [Assignment]) -> Page {
+  var page = Page("{wording.caption(first)}, class of {class.size}")
+  page.heading("Answers")
+  for index, assignment in class {
+    if index > 0 { page.allow_break() }
+    for row, line in entry_lines(assignment) {
+      page.text(
+        if row == 0 { margin } else { margin + indent },
+        page.y + 15,
+        Font { size: 14 },
+        line,
+      )
+      page.y += 19
+    }
+
+    page.y += 6
+  }
+
+  page
+}
+
+// A line ends only after a whole couple, or a whole list's names.
+fn entry_lines(assignment: Assignment) -> List<Text> {
+  separator = wording.answer_separator(assignment.recipe.kind)
+  parts = assignment.marking_entry().replace("{separator} ", "{separator}\n")
+  wording.wrap_parts(parts.lines(), entry_letters)
+}
