@@ -1,5 +1,6 @@
 // Chooses the puzzles for a class, so that no two students have the same answer.
 import ./puzzle { Puzzle, Recipe }
+import ./wishes { stable }
 import ./wording
 
 pub type ClassSize = Int where 1 <= it <= 100
@@ -16,9 +17,24 @@ pub fn has_enough_answers(kind: puzzle.Kind, couples: Int, size: ClassSize) -> B
 // Tries each seed in turn from the first recipe's, and skips any whose answer is taken.
 pub fn make(first: Recipe, size: ClassSize) -> List<Assignment> uses nothing {
   require has_enough_answers(first.kind, first.couples, size)
+  claim result.size == size and result[0].recipe == first
+
+  // Each sheet has the class's kind, level and size, and the puzzle that its own seed makes.
+  claim every index, sheet in result {
+    sheet.number == index + 1
+      and sheet.recipe == Recipe { ..first, seed: sheet.recipe.seed }
+      and sheet.made == puzzle.make(sheet.recipe)
+  }
+
+  // No two sheets have the same answer in the marking list.
+  claim every i in 0..result.size, j in 0..i {
+    wording.answer(result[i].made) != wording.answer(result[j].made)
+  }
 
   var class = List<Assignment>(), seed = first.seed
   while class.size < size {
+    invariant if class.is_empty() { seed == first.seed } else { class[0].recipe == first }
+
     recipe = Recipe { ..first, seed }
     made = puzzle.make(recipe)
     answer = wording.answer(made)
@@ -30,6 +46,15 @@ pub fn make(first: Recipe, size: ClassSize) -> List<Assignment> uses nothing {
   }
 
   class
+}
+
+// However an answer is worded, a student who copies the couples from a pairs sheet with another
+// answer never gets a stable arrangement.
+pub proof fn copying_never_works(mine: Puzzle, theirs: Puzzle) {
+  require mine is :pairs(_), theirs is :pairs(_)
+  claim if wording.answer(mine) != wording.answer(theirs) {
+    not stable(mine.wishes(), theirs.partners())
+  }
 }
 
 fn next_seed(seed: Int) -> Int {

@@ -49,6 +49,9 @@ pub fn Page.new(subtitle: Str) -> Page {
 
 // On paper, a new page may begin here. All that's been drawn has to lie above `y`.
 pub fn Page.allow_break(edit self) {
+  claim @blocks().flat_map(block => block.marks)
+    == (old self).blocks().flat_map(block => block.marks)
+
   @finished.push(@open_block())
   @marks = []
 }

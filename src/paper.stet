@@ -28,15 +28,24 @@ pub fn pages(drawing: Page, owner: Str) -> List<Html> {
 fn split(blocks: [Block], room: Int) -> List<List<Block>> {
   require every block in blocks { block.bottom - block.top <= room }
 
-  var sides = List<List<Block>>()
-  for block in blocks {
-    if sides.last() is some(side) and block.bottom - side[0].top <= room {
-      sides[sides.size - 1].push(block)
-    } else {
-      sides.push([block])
-    }
+  // No block is lost, repeated or out of order, no side is empty, and no block runs off its side.
+  claim result.flat_map(side => side) == blocks
+  claim every side in result {
+    not side.is_empty() and every block in side { block.bottom - side[0].top <= room }
   }
 
+  var sides = List<List<Block>>(), current = List<Block>()
+  for at, block in blocks {
+    invariant sides.flat_map(side => side) + current == blocks[..at]
+
+    if not current.is_empty() and block.bottom - current[0].top > room {
+      sides.push(replace(edit current, []))
+    }
+
+    current.push(block)
+  }
+
+  if not current.is_empty() { sides.push(current) }
   sides
 }
 
