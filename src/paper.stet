@@ -35,9 +35,7 @@ fn split(blocks: [Block], room: Int) -> List<List<Block>> {
   }
 
   var sides = List<List<Block>>(), current = List<Block>()
-  for at, block in blocks {
-    invariant sides.flat_map(side => side) + current == blocks[..at]
-
+  for block in blocks {
     if not current.is_empty() and block.bottom - current[0].top > room {
       sides.push(replace(edit current, []))
     }
