@@ -46,8 +46,10 @@ None.
 - `--out` saves sheets.html, answers.html and keys.html in a folder such as
   pairs-medium-5-seed42-class30, in place of the two pictures. Each is a self-contained web page of
   SVG pages, with no scripts. Sheets and keys have all that a single puzzle's pictures have.
+  Standard error lists each with that folder's name.
 - A sheet has a line for a name. It takes one page up to 6 couples, and at most two beyond that, with
-  both sides' lists on the first. Neither sheets.html nor its printout shows a seed.
+  both sides' lists on the first, so from 11 couples their rows are closer together. Neither
+  sheets.html nor its printout shows a seed.
 - The marking list and the keys show their seeds. The list for 30 pairs sheets at 5 couples takes one
   page.
 - With a browser's usual settings, each page prints on one side of Letter or A4, with no empty sides.

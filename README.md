@@ -24,6 +24,30 @@ size and seed usually have the same lists, and then each shows the other's answe
 | medium | One such pair starts you off, but that isn't enough. | Some lists wait on others, in a chain half as long as there are couples. |
 | hard | No two dancers are each other's first choice. | No two are each other's first choice, and the chain is as long as there are couples. |
 
+## Printing a class set
+    tmp/main --class 30 --out tmp/handouts           # 30 numbered sheets, each with its own answer
+    tmp/main --class 30 --seed 42 --key              # a set as text, with its marking list
+
+The first saves three web pages, in a folder such as tmp/handouts/pairs-medium-5-seed42-class30. Open
+each in a browser and print it, on Letter or A4, with the usual settings.
+
+| File | What's in it |
+|-|-|
+| sheets.html | The sheets to hand out, each with a line for a name, and no seed. One takes a page up to 6 couples, and at most two beyond that. |
+| answers.html | The marking list: each sheet's number, seed and answer. |
+| keys.html | Each sheet's whole key, with its seed. |
+
+A class has 1 to 100 sheets, or at most 24 for pairs at 4 couples. To put one puzzle on paper, use
+`--class 1`, since a single puzzle's pictures aren't split into pages. Standard error has a line such
+as `First seed 42`, and `--seed 42` makes that set again. A set uses the seeds from there upward, so
+give two sets seeds that are far apart, or they'll share puzzles.
+
+The folder's name has the first seed, so keep it from the students. The pages keep Chromium from
+printing the file's address. If another browser's preview shows it, turn off headers and footers.
+
+The largest set takes about 15 seconds to make. For pairs, its keys.html has 120 MB and 1,200 pages,
+and a browser takes minutes to print it.
+
 ## What's proved, and what's only tested
 These are proved of any puzzle that's made, for every seed and size:
 - The sheet has exactly one answer, and it's the key's: no other lists and couples agree with the sheet
@@ -38,10 +62,20 @@ These are proved of any puzzle that's made, for every seed and size:
 - The couples of a rankings puzzle are the only stable ones for its lists.
 - A hard puzzle has no two dancers who are each other's first choice, even behind a blank.
 
-The proofs stop at the puzzle's data, before it's put into words or drawn, and they don't show that a
-puzzle is always made. Three things that they rely on are checked on every run, and the program would
-stop before it printed a puzzle that failed one: that the strikes leave one arrangement, that it's
-stable (by a check that's proved right), and that the blanks fill in to the lists that were invented.
+These are proved of any class set that's made:
+- It has as many sheets as were asked for, numbered from 1, and the first has the first seed. Each is
+  the puzzle that its own seed makes, of the given kind, level and size.
+- No two sheets have the same answer, as the marking list words it. Couples that are copied from
+  another student's pairs sheet are never stable.
+- When a drawing's blocks, such as a table or a row of cards, are shared out among pages, each is on
+  just one page, whole and in order, and ends within it. No page is empty. That each block is short
+  enough for a page is checked on every run. Where the blocks begin and end is only tested.
+
+A puzzle's proofs stop at its data, before it's put into words or drawn, and no proof shows that a
+puzzle or a set is always made. Three things that they rely on are checked on every run, and the
+program would stop before it printed a puzzle that failed one: that the strikes leave one arrangement,
+that it's stable (by a check that's proved right), and that the blanks fill in to the lists that were
+invented.
 
 These are only tested:
 - The words match the data. For every kind, level and size, a test reads the printed puzzle back,
@@ -55,11 +89,20 @@ These are only tested:
   beyond that only for each side's best arrangement.
 - The rest of what each level promises, that the random search for a puzzle comes to an end, and that
   the checks on every run pass.
+- A class takes its seeds in turn, skips only repeated answers, and finds enough different ones. Each
+  printed sheet and marking entry, and each saved sheet and key, matches a run for its seed alone.
+- The saved pages have all that the single pictures have, with text of the same size, and their labels
+  and page counts are right. No break cuts a table, a card or an entry, or parts it from its heading.
+- Each page prints on one side of Letter and of A4, and a sheet's printout has no seed. That's tested
+  in Chromium, and in no other browser.
 
 ## The code
 src/puzzle.stet makes a puzzle. It has invent.stet adjust the lists until arrangements.stet finds just
 one, and blanks.stet hide some rankings. pairs.stet and rankings.stet work out the keys, and have the
-main claims. wording.stet has the sentences, for plain_text.stet and the two pictures.
+main claims. wording.stet has the sentences, for plain_text.stet and the pictures.
+
+class_set.stet chooses a class's puzzles, and class_files.stet makes its three web pages. A drawing
+says where a page may break, and paper.stet splits it there.
 
 Three helpers in src/ check the output from outside: reader.tests reads the printed text, viewer.tests
 sees a picture, and proofreader.tests compares the two.
