@@ -1,7 +1,10 @@
 # Notes
 
 ## Open questions about the spec
-None.
+- The ticket for `--rename` doesn't say what happens if two dancers would have the same name, as with
+  `Ben=Ada`. Such a sheet has no single answer, and its key can't be followed (rules 2 and 3), so it's
+  refused, even across the two sides. Is that right? Only the puzzle's own dancers count, so a term's
+  list with `Ben=Max` works up to 12 couples, and is refused at 13 unless it renames Max too.
 
 ## Rules that must always hold
 1. In the answer, every dancer has exactly one partner, and no two dancers would both leave theirs.
@@ -15,9 +18,12 @@ None.
 8. No two sheets in a class have the same answer.
 9. A sheet's marking entry, seed and key all belong to that sheet's puzzle.
 10. Splitting into pages loses, repeats and cuts nothing.
+11. Renaming changes only names: a seed gives the same lists, blanks, answer and steps.
+12. A renamed dancer has the new name everywhere.
+13. No two dancers in a puzzle have the same name.
 
 ## Other rules that a user would notice
-- Leaders' names begin with A to M, and followers' with N to Z. They're the same in every puzzle.
+- Leaders' usual names begin with A to M, and followers' with N to Z. They're the same in every puzzle.
 - Without options, it makes a medium pairs puzzle for 5 couples, with a fresh seed below a million.
 - In an easy puzzle, at most a third of the couples are each other's first choice.
 - A hard pairs key has, for every two couples, about three or more steps whose two dancers aren't
@@ -32,6 +38,18 @@ None.
 - `--out` makes its folder if need be, always saves the key, and replaces files of the same name. It
   lists what it saved on standard error.
 - It exits with 2 for a wrong option, and with 1 if it can't save or print.
+
+### Other names
+- `--rename` takes entries `OLD=NEW`, with commas between them and no spaces. If the option is given
+  more than once, its entries make one list.
+- OLD is a usual name, spelled as on a sheet, and is given only once. It always means the dancer who
+  usually has it, so two dancers can swap names. NEW is a capital and one to three small letters, A to Z.
+- An entry for a dancer who isn't in the puzzle has to follow those rules, and changes nothing.
+- A dancer keeps their side, row and place in every list. Printed columns, headings, the names of files
+  and a class's seeds are as they are with the usual names.
+- A value that can't be used is a wrong option. The message has `--rename`, and says what to correct.
+- In a picture, a new name or a line that has one is drawn with narrower letters of the same height, if
+  it might not fit. A marking entry that has one line with the usual names keeps to one line.
 
 ### A class set
 - `--class N` makes 1 to 100 numbered sheets of one kind, level and size. More than 24 for pairs at
