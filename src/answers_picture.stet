@@ -1,5 +1,6 @@
 // A class's marking list, drawn for paper.
 import ./class_set { Assignment }
+import ./naming { Names }
 import ./page { Font, Page, margin }
 import ./puzzle { Recipe }
 import ./wording
@@ -11,12 +12,12 @@ const entry_letters = 92
 // How far in an entry's later lines begin.
 const indent = 12
 
-pub fn drawing(first: Recipe, class: [Assignment]) -> Page {
-  var page = Page("{wording.caption(first)}, class of {class.size}")
+pub fn drawing(first: Recipe, class: [Assignment], names: Names) -> Page {
+  var page = Page("{wording.caption(first)}, class of {class.size}", names)
   page.heading("Answers")
   for index, assignment in class {
     if index > 0 { page.allow_break() }
-    for row, line in entry_lines(assignment) {
+    for row, line in entry_lines(assignment, names) {
       page.text(
         if row == 0 { margin } else { margin + indent },
         page.y + 15,
@@ -33,8 +34,8 @@ pub fn drawing(first: Recipe, class: [Assignment]) -> Page {
 }
 
 // A line ends only after a whole couple, or a whole list's names.
-fn entry_lines(assignment: Assignment) -> List<Text> {
+fn entry_lines(assignment: Assignment, names: Names) -> List<Text> {
   separator = wording.answer_separator(assignment.recipe.kind)
-  parts = assignment.marking_entry().replace("{separator} ", "{separator}\n")
+  parts = assignment.marking_entry(names).replace("{separator} ", "{separator}\n")
   wording.wrap_parts(parts.lines(), entry_letters)
 }

@@ -1,5 +1,5 @@
 // The parts that a sheet and its key have in common: the wish lists, and the line of couples.
-import ./dancers { Dancer, Side, name, side_of }
+import ./dancers { Dancer, Side, side_of }
 import ./page {
   Font, Frame, Page, color_of, column_step, column_width, content_width, faint, ink, margin, rule,
 }
@@ -30,13 +30,13 @@ pub fn draw_list(edit page: Page, frame: Frame, size: Int, owner: Dancer, cells:
   baseline = frame.y + frame.height / 2 + size / 3
   page.box(frame_at(frame, 0), color_of(side_of(owner)), "none")
   label = Font { size, color: "white", weight: "bold", anchor: :middle }
-  page.text(center_of(frame, 0), baseline, label, name(owner))
+  page.text(center_of(frame, 0), baseline, label, page.names.of(owner))
   for place, cell in cells {
     box = frame_at(frame, place + 1)
     page.box(box, cell.look.fill, cell.look.outline)
     dancer = cell.dancer else continue
     font = Font { size, color: cell.look.color, weight: cell.look.weight, anchor: :middle }
-    page.text(center_of(frame, place + 1), baseline, font, name(dancer))
+    page.text(center_of(frame, place + 1), baseline, font, page.names.of(dancer))
     right = box.x + box.width
     if cell.look.is_struck {
       page.line((box.x + 3, baseline + 2), (right - 3, baseline - size + 1), cell.look.color)
@@ -114,9 +114,9 @@ pub fn draw_couples(edit page: Page, count: Size, partners: Arrangement?) {
     x = margin + index % per_line * width + width / 2
     top = page.y + index / per_line * 104
     page.dancing_couple(x, top, index)
-    page.text(x + 4, top + 90, Font { size: 14, anchor: :end }, "{name(leader)} &")
+    page.text(x + 4, top + 90, Font { size: 14, anchor: :end }, "{page.names.of(leader)} &")
     if partners is some(known) {
-      page.text(x + 8, top + 90, Font { size: 14 }, name(known[leader]))
+      page.text(x + 8, top + 90, Font { size: 14 }, page.names.of(known[leader]))
     } else {
       page.line((x + 8, top + 92), (x + 50, top + 92), ink)
     }
@@ -137,13 +137,13 @@ pub fn draw_scratch_grid(edit page: Page, count: Size) {
 
   for column, follower in Side.followers.members(count) {
     font = Font { size: 14, color: color_of(:followers), weight: "bold", anchor: :middle }
-    page.text(center_of(frame, column + 1), page.y + 14, font, name(follower))
+    page.text(center_of(frame, column + 1), page.y + 14, font, page.names.of(follower))
   }
 
   page.y += 21
   for leader in Side.leaders.members(count) {
     font = Font { size: 14, color: color_of(:leaders), weight: "bold", anchor: :middle }
-    page.text(center_of(frame, 0), page.y + 22, font, name(leader))
+    page.text(center_of(frame, 0), page.y + 22, font, page.names.of(leader))
     for column in 1..=count / 2 {
       page.box(frame_at(Frame { ..frame, y: page.y }, column), "white", rule)
     }

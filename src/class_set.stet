@@ -1,4 +1,5 @@
 // Chooses the puzzles for a class, so that no two students have the same answer.
+import ./naming { Names, usual }
 import ./puzzle { Puzzle, Recipe }
 import ./wishes { stable }
 import ./wording
@@ -14,7 +15,8 @@ pub fn has_enough_answers(kind: puzzle.Kind, couples: Int, size: ClassSize) -> B
   kind != :pairs or couples > 4 or size <= 24
 }
 
-// Tries each seed in turn from the first recipe's, and skips any whose answer is taken.
+// Tries each seed in turn from the first recipe's, and skips any whose answer is taken. It compares
+// them by the usual names, so that the seeds don't depend on what the dancers are called.
 pub fn make(first: Recipe, size: ClassSize) -> List<Assignment> uses nothing {
   require has_enough_answers(first.kind, first.couples, size)
   claim result.size == size and result[0].recipe == first
@@ -28,7 +30,7 @@ pub fn make(first: Recipe, size: ClassSize) -> List<Assignment> uses nothing {
 
   // No two sheets have the same answer in the marking list.
   claim every i in 0..result.size, j in 0..i {
-    wording.answer(result[i].made) != wording.answer(result[j].made)
+    wording.answer(result[i].made, usual) != wording.answer(result[j].made, usual)
   }
 
   var class = List<Assignment>(), seed = first.seed
@@ -37,8 +39,8 @@ pub fn make(first: Recipe, size: ClassSize) -> List<Assignment> uses nothing {
 
     recipe = Recipe { ..first, seed }
     made = puzzle.make(recipe)
-    answer = wording.answer(made)
-    if class.all(earlier => wording.answer(earlier.made) != answer) {
+    answer = wording.answer(made, usual)
+    if class.all(earlier => wording.answer(earlier.made, usual) != answer) {
       class.push(Assignment { number: class.size + 1, recipe, made })
     }
 
@@ -52,7 +54,7 @@ pub fn make(first: Recipe, size: ClassSize) -> List<Assignment> uses nothing {
 // answer never gets a stable arrangement.
 pub proof fn copying_never_works(mine: Puzzle, theirs: Puzzle) {
   require mine is :pairs(_), theirs is :pairs(_)
-  claim if wording.answer(mine) != wording.answer(theirs) {
+  claim if wording.answer(mine, usual) != wording.answer(theirs, usual) {
     not stable(mine.wishes(), theirs.partners())
   }
 }
@@ -62,6 +64,6 @@ fn next_seed(seed: Int) -> Int {
 }
 
 // Its line in the marking list.
-pub fn Assignment.marking_entry(self) -> Text {
-  "Sheet {@number} (seed {@recipe.seed}): {wording.answer(@made)}"
+pub fn Assignment.marking_entry(self, names: Names) -> Text {
+  "Sheet {@number} (seed {@recipe.seed}): {wording.answer(@made, names)}"
 }

@@ -1,12 +1,6 @@
 // Who is at the dance. Leaders have even numbers and followers have odd ones, so one piece of code
 // serves both sides, and a dancer keeps the same name in a puzzle of any size.
 
-// Each letter of the alphabet begins one name, so a reader can write just the initials.
-const names: List<Text> = [
-  "Ada", "Ned", "Ben", "Ola", "Cal", "Pia", "Dot", "Quin", "Eli", "Rex", "Fay", "Sam", "Gus",
-  "Tia", "Hal", "Uma", "Ida", "Val", "Jon", "Wes", "Kit", "Xan", "Lou", "Yui", "Max", "Zoe",
-]
-
 pub const max_dancers = 26
 
 pub type Dancer = Int where 0 <= it < max_dancers
@@ -15,8 +9,6 @@ pub table Side | title: Str {
   leaders      | "Leaders"
   followers    | "Followers"
 }
-
-pub fn name(dancer: Dancer) -> Text { names[dancer] }
 
 pub fn side_of(dancer: Int) -> Side {
   if dancer % 2 == 0 { :leaders } else { :followers }
@@ -42,7 +34,3 @@ pub fn across_from(dancer: Dancer, count: Int) -> List<Dancer> {
 
   everyone(count).filter(other => can_pair(dancer, other))
 }
-
-expect Side.leaders.members(6).map(name) == ["Ada", "Ben", "Cal"]
-expect across_from(0, 6).map(name) == ["Ned", "Ola", "Pia"]
-expect Set.of(names.map(each_name => each_name[0])).size == max_dancers

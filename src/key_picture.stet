@@ -2,6 +2,7 @@
 // lists that it speaks of, as they stand at that step.
 import ./charts { Cell, Look }
 import ./dancers { Dancer, everyone }
+import ./naming { Names }
 import ./page { Font, Frame, Page, column_letters, column_step, column_width, margin, rule }
 import ./pairs
 import ./puzzle { Puzzle, Recipe }
@@ -11,10 +12,12 @@ import ./wording { Explanation }
 // A dancer's list on a card.
 type Excerpt { owner: Dancer, cells: List<Cell> }
 
-pub fn draw(recipe: Recipe, made: Puzzle) -> Text { drawing(recipe, made).svg() }
+pub fn draw(recipe: Recipe, made: Puzzle, names: Names) -> Text {
+  drawing(recipe, made, names).svg()
+}
 
-pub fn drawing(recipe: Recipe, made: Puzzle) -> Page {
-  var page = Page("Key · {wording.caption(recipe)}")
+pub fn drawing(recipe: Recipe, made: Puzzle, names: Names) -> Page {
+  var page = Page("Key · {wording.caption(recipe)}", names)
   count = made.wishes().count()
   page.heading("The couples")
   charts.draw_couples(edit page, count, made.partners())
@@ -22,7 +25,7 @@ pub fn drawing(recipe: Recipe, made: Puzzle) -> Page {
   charts.draw_lists(edit page, everyone(count).map(owner => final_cells(made, owner)))
   page.allow_break()
   page.paragraph(wording.legend(recipe.kind))
-  explanations = wording.explanations(made)
+  explanations = wording.explanations(made, names)
   for first in 0..explanations.size by 2 {
     page.allow_break()
     var bottom = page.y

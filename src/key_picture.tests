@@ -1,4 +1,5 @@
 import ./invent { Level }
+import ./naming { usual }
 import ./puzzle { Kind }
 import ./reader
 
@@ -9,15 +10,14 @@ fn sample(kind: Kind, level: Level) -> (Recipe, Puzzle) {
 
 test "the picture has every step in order, in the words of the printed key" {
   (recipe, made) = sample(each(Kind.all), each(Level.all))
-  var rest = reader.texts_in(draw(recipe, made)).join(" ")
-  for couple in wording.couples(made.partners()) { expect rest.contains(couple) }
-  for index, explanation in wording.explanations(made) {
+  var rest = reader.texts_in(draw(recipe, made, usual)).join(" ")
+  for couple in wording.couples(made.partners(), usual) { expect rest.contains(couple) }
+  for index, explanation in wording.explanations(made, usual) {
     names = excerpts(made, index).flat_map(excerpt => {
       [excerpt.owner] + excerpt.cells.filter_map(cell => cell.dancer)
     })
 
-    card =
-      "{index + 1}. {explanation.verdict} {names.map(dancers.name).join(" ")} {explanation.reason}"
+    card = "{index + 1}. {explanation.verdict} {names.map(dancer => usual.of(dancer)).join(" ")} {explanation.reason}"
     (_, some(after)) = rest.cut_text(card) else panic("the picture lacks '{card}'")
     rest = copy after
   }
@@ -27,20 +27,20 @@ test "the picture has every step in order, in the words of the printed key" {
 
 test "each card strikes out one name, and it's the one that its verdict names" {
   (_, made) = sample(each(Kind.all), each(Level.all))
-  for index, explanation in wording.explanations(made) {
+  for index, explanation in wording.explanations(made, usual) {
     [upper, lower] = excerpts(made, index) else panic("a card has two lists")
     expect upper.cells.filter(cell => cell.look == :chosen).map(cell => cell.dancer)
       == [lower.owner]
     expect not upper.cells.any(cell => cell.look == :striking)
     [struck] = lower.cells.filter(cell => cell.look == :striking) else panic("expected one strike")
-    expect explanation.verdict.contains(dancers.name(lower.owner))
-    expect explanation.verdict.contains(dancers.name(struck.dancer else panic("expected a name")))
+    expect explanation.verdict.contains(usual.of(lower.owner))
+    expect explanation.verdict.contains(usual.of(struck.dancer else panic("expected a name")))
   }
 }
 
 test "the answer's lists are whole, and each number leads to a step about that list" {
   (recipe, made) = sample(each(Kind.all), each(Level.all))
-  explanations = wording.explanations(made)
+  explanations = wording.explanations(made, usual)
   for owner, list in made.wishes().lists {
     cells = final_cells(made, owner)
     expect cells.filter_map(cell => cell.dancer) == list
@@ -52,8 +52,8 @@ test "the answer's lists are whole, and each number leads to a step about that l
 
       expect (cell.step is not none) == is_numbered
       explanation = explanations[cell.step else continue]
-      expect explanation.verdict.contains(dancers.name(owner))
-      expect explanation.reason.contains(dancers.name(list[place]))
+      expect explanation.verdict.contains(usual.of(owner))
+      expect explanation.reason.contains(usual.of(list[place]))
     }
   }
 }

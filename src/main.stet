@@ -5,6 +5,7 @@ import ./class_files
 import ./class_set { Assignment, ClassSize }
 import ./invent { Couples, Level }
 import ./key_picture
+import ./naming { Names }
 import ./plain_text
 import ./puzzle { Kind, Puzzle, Recipe }
 import ./sheet_picture
@@ -35,28 +36,28 @@ Options is cli.Cli {
 // A fresh seed is short enough to copy from a printed sheet.
 const fresh_seeds = 1_000_000
 
-fn run(options: Options) {
+fn run(options: Options, names: Names) {
   seed = options.seed else Random.below(fresh_seeds)
   recipe = Recipe { kind: options.kind, level: options.level, couples: options.couples, seed }
   match options.class {
-    some(size) => run_class(options, recipe, size)
-    none => run_single(options, recipe)
+    some(size) => run_class(options, recipe, size, names)
+    none => run_single(options, recipe, names)
   }
 }
 
-fn run_class(options: Options, first: Recipe, size: ClassSize) {
+fn run_class(options: Options, first: Recipe, size: ClassSize, names: Names) {
   class = class_set.make(first, size)
   io.print_error("First seed {first.seed}")
-  if options.out is some(folder) { save_class(folder.path(), first, class) }
-  io.write_stdout(plain_text.class_sheets(class))
-  if options.key { io.write_stdout("\n{plain_text.marking_list(class)}") }
+  if options.out is some(folder) { save_class(folder.path(), first, class, names) }
+  io.write_stdout(plain_text.class_sheets(class, names))
+  if options.key { io.write_stdout("\n{plain_text.marking_list(class, names)}") }
 }
 
-fn run_single(options: Options, recipe: Recipe) {
+fn run_single(options: Options, recipe: Recipe, names: Names) {
   made = puzzle.make(recipe)
-  if options.out is some(folder) { save_pictures(folder.path(), recipe, made) }
-  io.write_stdout(plain_text.sheet(recipe, made.sheet()))
-  if options.key { io.write_stdout("\n{plain_text.key(made)}") }
+  if options.out is some(folder) { save_pictures(folder.path(), recipe, made, names) }
+  io.write_stdout(plain_text.sheet(recipe, made.sheet(), names))
+  if options.key { io.write_stdout("\n{plain_text.key(made, names)}") }
 }
 
 // The files are named for the recipe, so that one puzzle never replaces another.
@@ -64,12 +65,12 @@ fn stem_for(recipe: Recipe) -> Text {
   "{recipe.kind.name}-{recipe.level.name}-{recipe.couples}-seed{recipe.seed}"
 }
 
-fn save_class(folder: Path, first: Recipe, class: [Assignment]) {
+fn save_class(folder: Path, first: Recipe, class: [Assignment], names: Names) {
   subfolder = "{stem_for(first)}-class{class.size}"
   io.make_folders("{folder}/{subfolder}")
-  save_in(folder, subfolder, "sheets.html", class_files.sheets(class))
-  save_in(folder, subfolder, "answers.html", class_files.answers(first, class))
-  save_in(folder, subfolder, "keys.html", class_files.keys(class))
+  save_in(folder, subfolder, "sheets.html", class_files.sheets(class, names))
+  save_in(folder, subfolder, "answers.html", class_files.answers(first, class, names))
+  save_in(folder, subfolder, "keys.html", class_files.keys(class, names))
 }
 
 fn save_in(folder: Path, subfolder: Str, name: Str, web_page: Str) {
@@ -77,11 +78,11 @@ fn save_in(folder: Path, subfolder: Str, name: Str, web_page: Str) {
   io.print_error("Saved {subfolder}/{name}")
 }
 
-fn save_pictures(folder: Path, recipe: Recipe, made: Puzzle) {
+fn save_pictures(folder: Path, recipe: Recipe, made: Puzzle, names: Names) {
   stem = stem_for(recipe)
   io.make_folders(folder)
-  save(folder, "{stem}.svg", sheet_picture.draw(recipe, made.sheet()))
-  save(folder, "{stem}-key.svg", key_picture.draw(recipe, made))
+  save(folder, "{stem}.svg", sheet_picture.draw(recipe, made.sheet(), names))
+  save(folder, "{stem}-key.svg", key_picture.draw(recipe, made, names))
 }
 
 fn save(folder: Path, name: Str, picture: Str) {
@@ -91,6 +92,6 @@ fn save(folder: Path, name: Str, picture: Str) {
 
 fn main() -> u8 {
   options = cli.read<Options>("partners") catch e { return cli.report(e) }
-  run(options) catch e { return io.report(1, "partners: {e}") }
+  run(options, naming.usual) catch e { return io.report(1, "partners: {e}") }
   0
 }

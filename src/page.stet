@@ -1,6 +1,7 @@
 // An SVG page that's filled from top to bottom, and the marks that go on it.
 import markup
 import ./dancers { Side }
+import ./naming { Names }
 import ./wording
 
 const page_width = 800
@@ -33,15 +34,20 @@ pub data Font { size: Int, color: Text = ink, weight: Text = "normal", anchor: A
 pub data Block { top: Int, bottom: Int, marks: List<Html> }
 
 // `marks` has what's been drawn since the last of the `finished` blocks. The next part begins at
-// `y`.
-pub type Page { finished: List<Block> = [], marks: List<Html>, pub y: Int }
+// `y`. The dancers on the page go by `names`.
+pub type Page {
+  finished: List<Block> = [],
+  marks: List<Html>,
+  pub y: Int,
+  pub readonly names: Names,
+}
 
 // Begins a page with the title, and a line below it.
-pub fn Page.new(subtitle: Str) -> Page {
+pub fn Page.new(subtitle: Str, names: Names) -> Page {
   heading: Html = """
     <text x="{margin}" y="66" font-family="Georgia, 'Liberation Serif', serif" font-size="34" font-style="italic" fill="{ink}">{wording.title}</text>
     """
-  var page = Page { marks: [heading], y: 116 }
+  var page = Page { marks: [heading], y: 116, names }
   page.text(margin, 92, Font { size: 14, color: faint }, subtitle)
   page.line((margin, 104), (margin + content_width, 104), ink)
   page

@@ -1,6 +1,7 @@
 // A puzzle and its key as text for a terminal.
 import ./class_set { Assignment }
-import ./dancers { Side, name }
+import ./dancers { Side }
+import ./naming { Names }
 import ./puzzle { Kind, Puzzle, Recipe, Sheet }
 import ./rankings { Row }
 import ./wishes { Arrangement }
@@ -8,58 +9,62 @@ import ./wording
 
 const line_width = 80
 
-pub fn sheet(recipe: Recipe, given: Sheet) -> Text {
-  "{wording.title} ({wording.caption(recipe)})\n\n{question(recipe.kind, given)}"
+pub fn sheet(recipe: Recipe, given: Sheet, names: Names) -> Text {
+  "{wording.title} ({wording.caption(recipe)})\n\n{question(recipe.kind, given, names)}"
 }
 
-pub fn class_sheets(class: [Assignment]) -> Text {
+pub fn class_sheets(class: [Assignment], names: Names) -> Text {
   sheets = class.map(assignment => {
     Assignment { number, recipe, made } = assignment
     heading = "{wording.title} ({wording.numbered_caption(recipe, number)})"
-    "{heading}\nName: {"_".repeat(20)}\n\n{question(recipe.kind, made.sheet())}"
+    "{heading}\nName: {"_".repeat(20)}\n\n{question(recipe.kind, made.sheet(), names)}"
   })
 
   sheets.join("\n")
 }
 
 // All of a sheet but its heading.
-fn question(kind: Kind, given: Sheet) -> Text {
+fn question(kind: Kind, given: Sheet, names: Names) -> Text {
   var blocks: List<Text> = [
     wording.wrap("{wording.stability} {wording.task(kind)}", line_width).join("\n"),
-    tables(given.rows),
+    tables(given.rows, names),
   ]
-  if given.partners is some(partners) { blocks.push("Couples: {couples(partners)}") }
+  if given.partners is some(partners) { blocks.push("Couples: {couples(partners, names)}") }
   blocks.join("\n\n") + "\n"
 }
 
-pub fn key(made: Puzzle) -> Text {
+pub fn key(made: Puzzle, names: Names) -> Text {
   var steps = ""
-  for index, explanation in wording.explanations(made) {
+  for index, explanation in wording.explanations(made, names) {
     steps.add("{index + 1}. {explanation.verdict} {explanation.reason}\n")
   }
 
   answer = match made {
-    :pairs(solution) => "Answer: {couples(solution.answer)}"
-    :rankings(solution) => "Answer:\n\n{tables(rankings.rows_of(solution.answer))}"
+    :pairs(solution) => "Answer: {couples(solution.answer, names)}"
+    :rankings(solution) => "Answer:\n\n{tables(rankings.rows_of(solution.answer), names)}"
   }
 
   "Key\n\n{steps}\n{answer}\n"
 }
 
-pub fn marking_list(class: [Assignment]) -> Text {
-  "Answers\n\n{class.map(assignment => assignment.marking_entry()).join("\n")}\n"
+pub fn marking_list(class: [Assignment], names: Names) -> Text {
+  "Answers\n\n{class.map(assignment => assignment.marking_entry(names)).join("\n")}\n"
 }
 
-fn couples(partners: Arrangement) -> Text { wording.couples(partners).join(", ") }
+fn couples(partners: Arrangement, names: Names) -> Text {
+  wording.couples(partners, names).join(", ")
+}
 
-fn tables(rows: [Row]) -> Text { Side.all.map(side => table_of(side, rows)).join("\n\n") }
+fn tables(rows: [Row], names: Names) -> Text {
+  Side.all.map(side => table_of(side, rows, names)).join("\n\n")
+}
 
-fn table_of(side: Side, rows: [Row]) -> Text {
+fn table_of(side: Side, rows: [Row], names: Names) -> Text {
   places = List.filled_by(rows.size / 2, wording.ordinal)
   var lines: List<Text> = [table_line(side.title, places)]
   for dancer in side.members(rows.size) {
-    cells = rows[dancer].map(cell => cell.map(name) else "___")
-    lines.push(table_line("  {name(dancer)}:", cells))
+    cells = rows[dancer].map(cell => cell.map(listed => names.of(listed)) else "___")
+    lines.push(table_line("  {names.of(dancer)}:", cells))
   }
 
   lines.join("\n")

@@ -5,6 +5,7 @@ import ./helpers {
   dancer_with_initial, fillings_by_trying_all, stable_by_asking, stable_by_trying_all,
 }
 import ./invent { Level }
+import ./naming { usual }
 
 pub fn between(text: Str, start: Str, end: Str) -> Text {
   (_, some(rest)) = text.cut_text(start) else panic("expected '{start}' in '{text}'")
@@ -19,7 +20,7 @@ pub fn sweetheart_pairs(lists: [List<Dancer>]) -> Int {
 
 pub fn named(word: Str) -> Dancer {
   dancer = dancer_with_initial(word[0])
-  expect word.trim_suffix("'s").trim_chars(punctuation) == dancers.name(dancer)
+  expect word.trim_suffix("'s").trim_chars(punctuation) == usual.of(dancer)
   dancer
 }
 
@@ -93,7 +94,7 @@ pub fn pair(a: Dancer, b: Dancer) -> (Dancer, Dancer) { (min(a, b), max(a, b)) }
 fn form_of(step: Str) -> Text {
   var form: Text = step
   if step.contains(" (") { form = form.replace(" ({between(step, " (", ")")})", "") }
-  for dancer in everyone(dancers.max_dancers) { form = form.replace(dancers.name(dancer), "X") }
+  for dancer in everyone(dancers.max_dancers) { form = form.replace(usual.of(dancer), "X") }
   for ordinal in ordinals { form = form.replace(" {ordinal}", " N") }
   form
 }

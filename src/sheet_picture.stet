@@ -1,19 +1,20 @@
 // The sheet that's handed to the reader, as SVG.
 import ./charts
+import ./naming { Names }
 import ./page { Page }
 import ./paper
 import ./puzzle { Kind, Recipe, Sheet }
 import ./wording
 
-pub fn draw(recipe: Recipe, given: Sheet) -> Text {
-  var page = Page(wording.caption(recipe))
+pub fn draw(recipe: Recipe, given: Sheet, names: Names) -> Text {
+  var page = Page(wording.caption(recipe), names)
   draw_question(edit page, recipe.kind, given, lists_bottom: none)
   page.svg()
 }
 
 // A sheet for a class. Both sides' lists fit on its first side of paper.
-pub fn numbered(recipe: Recipe, number: Int, given: Sheet) -> Page {
-  var page = Page(wording.numbered_caption(recipe, number))
+pub fn numbered(recipe: Recipe, number: Int, given: Sheet, names: Names) -> Page {
+  var page = Page(wording.numbered_caption(recipe, number), names)
   page.name_line()
   draw_question(edit page, recipe.kind, given, lists_bottom: paper.bottom)
   page

@@ -1,5 +1,6 @@
 // The words of a puzzle and its key, which are the same in text and in pictures.
-import ./dancers { Side, name }
+import ./dancers { Side }
+import ./naming { Names }
 import ./pairs
 import ./puzzle { Kind, Puzzle, Recipe }
 import ./rankings
@@ -40,8 +41,9 @@ pub table ordinal(place: Int) -> Text {
   else => "{place + 1}th"
 }
 
-pub fn couples(partners: Arrangement) -> List<Text> {
-  Side.leaders.members(partners.size).map(leader => "{name(leader)} & {name(partners[leader])}")
+pub fn couples(partners: Arrangement, names: Names) -> List<Text> {
+  Side.leaders.members(partners.size)
+    .map(leader => "{names.of(leader)} & {names.of(partners[leader])}")
 }
 
 pub table answer_separator(kind: Kind) -> Str {
@@ -50,52 +52,53 @@ pub table answer_separator(kind: Kind) -> Str {
 }
 
 // What the reader has to find, on one line: the couples, or the names in each list's blanks.
-pub fn answer(made: Puzzle) -> Text {
+pub fn answer(made: Puzzle, names: Names) -> Text {
   match made {
-    :pairs(solution) => couples(solution.answer).join("{answer_separator(:pairs)} ")
-    :rankings(solution) => filled_blanks(solution).join("{answer_separator(:rankings)} ")
+    :pairs(solution) => couples(solution.answer, names).join("{answer_separator(:pairs)} ")
+    :rankings(solution) => filled_blanks(solution, names).join("{answer_separator(:rankings)} ")
   }
 }
 
 // Gives "Ben: Quin, Ned" for each list that has blanks, with the leaders first, as on the sheet.
-fn filled_blanks(solution: rankings.Solution) -> List<Text> {
+fn filled_blanks(solution: rankings.Solution, names: Names) -> List<Text> {
   rows = solution.clues.rows
   owners = Side.all.flat_map(side => side.members(rows.size))
   owners.filter(owner => rows[owner].has(none)).map(owner => {
     missing = solution.answer.lists[owner].filter(dancer => not rows[owner].has(dancer))
-    "{name(owner)}: {missing.map(name).join(", ")}"
+    "{names.of(owner)}: {missing.map(dancer => names.of(dancer)).join(", ")}"
   })
 }
 
-pub fn explanations(made: Puzzle) -> List<Explanation> {
+pub fn explanations(made: Puzzle, names: Names) -> List<Explanation> {
   match made {
-    :pairs(solution) => solution.steps.map(explain_pair)
-    :rankings(solution) => solution.steps.map(step => explain_blank(solution.clues.partners, step))
+    :pairs(solution) => solution.steps.map(step => explain_pair(step, names))
+    :rankings(solution) =>
+      solution.steps.map(step => explain_blank(solution.clues.partners, step, names))
   }
 }
 
-fn explain_blank(partners: Arrangement, step: rankings.Step) -> Explanation {
-  dancer = name(step.dancer)
-  suitor = name(step.suitor)
-  partner = name(partners[step.dancer])
-  suitors_partner = name(partners[step.suitor])
+fn explain_blank(partners: Arrangement, step: rankings.Step, names: Names) -> Explanation {
+  dancer = names.of(step.dancer)
+  suitor = names.of(step.suitor)
+  partner = names.of(partners[step.dancer])
+  suitors_partner = names.of(partners[step.suitor])
   source = if step.cited is some(index) { " ({citation([index])})" } else { "" }
   upper = ordinal(step.place)
   lower = ordinal(step.suitors_place)
   premise = "{suitor} ranks {dancer} above {suitors_partner}{source}."
   danger =
     "If {dancer} ranked {suitor} {upper}, above {partner}, the two would leave their partners."
-  outcome = "So {dancer} ranks {name(step.instead)} {upper} and {suitor} {lower}."
+  outcome = "So {dancer} ranks {names.of(step.instead)} {upper} and {suitor} {lower}."
   Explanation {
     verdict: "{suitor} isn't {dancer}'s {upper} choice.",
     reason: "{premise} {danger} {outcome}",
   }
 }
 
-fn explain_pair(step: pairs.Step) -> Explanation {
-  suitor = name(step.suitor)
-  courted = name(step.courted)
-  rival = name(step.rival)
+fn explain_pair(step: pairs.Step, names: Names) -> Explanation {
+  suitor = names.of(step.suitor)
+  courted = names.of(step.courted)
+  rival = names.of(step.rival)
   choice = if step.cited.is_empty() {
     "first choice"
   } else {
