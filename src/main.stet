@@ -18,6 +18,8 @@ data Options {
   seed: Int?,              // makes the same puzzle again; without it, each run makes a new one
   class: ClassSize?,       // make this many numbered sheets, each with a different answer
   key: Bool,               // print the key after the puzzle, or the marking list after a class
+  // give dancers other names, as in Ben=Bo,Ola=Lila
+  rename: List<Text>,
   // also save the sheet and its key in this folder, as SVG, or a class as web pages
   out: cli.File?,
 }
@@ -30,6 +32,7 @@ Options is cli.Cli {
   couples as "--couples N",
   seed as "--seed N",
   class as "--class N",
+  rename as "--rename OLD=NEW",
   out as "--out FOLDER"
 }
 
@@ -90,8 +93,19 @@ fn save(folder: Path, name: Str, picture: Str) {
   io.print_error("Saved {name}")
 }
 
+// After a space, the rest of `--rename`'s value arrives as an operand.
+fn with_hint(error: cli.Error) -> cli.Error {
+  is_renaming = Env.args().any(argument => argument.starts_with("--rename"))
+  if error.reason != :no_operands or not is_renaming { return error }
+  cli.invalid("partners", "it doesn't take any operands, so write --rename's value with no spaces")
+}
+
 fn main() -> u8 {
-  options = cli.read<Options>("partners") catch e { return cli.report(e) }
-  run(options, naming.usual) catch e { return io.report(1, "partners: {e}") }
+  options = cli.read<Options>("partners") catch e { return cli.report(with_hint(e)) }
+  names = naming.renamed(naming.parse(options.rename), 2 * options.couples) catch e {
+    return cli.report(cli.invalid("partners", e.message()))
+  }
+
+  run(options, names) catch e { return io.report(1, "partners: {e}") }
   0
 }

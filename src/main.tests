@@ -1,5 +1,7 @@
 // These tests run the real main on a simulated machine, and trust nothing but what it prints.
+import random
 import server/scenarios { CommandResult, read_file, run_command, write_file }
+import ./dancers
 import ./proofreader
 import ./reader
 import ./viewer { Picture, Typeface }
@@ -415,5 +417,151 @@ test "saving a class replaces its files and lists them, and saves no single pict
     }
 
     scenarios.main_host().edit_disk(disk => { expect disk.files.size == names.size })
+  })
+}
+
+// Changes each word that `entries` has as an OLD, all at once. Any other word stays as it is.
+fn reworded(text: Str, entries: Str) -> Text {
+  changes = Map.of(
+    entries.split(',').list(),
+    entry => (Text(entry[..entry.find_or_end('=')]), Text(entry[entry.find_or_end('=') + 1..])),
+  )
+  runs = text.bytes.chunks_by(byte => byte.is_letter()).map(run => run.utf8_lossy())
+  runs.map(run => changes.get(run) else run).join("")
+}
+
+// The same, but a table's row keeps the columns that it has with any names.
+fn renamed_by_hand(printed: Str, entries: Str) -> Text {
+  lines = reworded(printed, entries).split('\n').map(line => {
+    if not line.starts_with("  ") { return Text(line) }
+    words = line.words().list()
+    ("  {words[0].pad_end(9)}" + words[1..].map(word => word.pad_end(5)).join("")).trim_end()
+  })
+
+  lines.join("\n")
+}
+
+fn check_renamed_text(options: Str, entries: Str) {
+  before = run_command(options)
+  expect run_command("{options} --rename {entries}")
+    == CommandResult { stdout: renamed_by_hand(before.stdout, entries), stderr: before.stderr }
+}
+
+test "a renamed dancer has the new name in the same places, and nothing else changes"
+    with scenarios {
+  (options, entries, sample) = each(
+    (
+      "--kind pairs --level medium --couples 4 --seed 1 --key",
+      "Ben=Bo,Ola=Lila",
+      "  Bo:      Quin Pia  Lila Ned\n",
+    ),
+    (
+      "--kind rankings --level medium --couples 4 --seed 1 --key",
+      "Quin=Al,Ada=Zara",
+      "Couples: Zara & Pia, Ben & Al, Cal & Ned, Dot & Ola\n",
+    ),
+    (
+      "--kind pairs --level easy --couples 4 --seed 7 --class 2 --key",
+      "Ned=Jo,Max=Theo",
+      "Sheet 2 (seed 8): Ada & Pia, Ben & Jo, Cal & Ola, Dot & Quin\n",
+    ),
+    (
+      "--kind rankings --level hard --couples 5 --seed 3 --class 1 --key",
+      "Eli=Ivy,Ben=Luca,Rex=Ty",
+      "Ada: Ned, Quin; Luca: Pia, Ned; Dot: Ned, Ty; Ned: Luca, Dot;",
+    ),
+  )
+
+  with_tool(() => {
+    check_renamed_text(options, entries)
+    expect run_command("{options} --rename {entries}").stdout.contains(sample)
+  })
+}
+
+test "a new name may be another dancer's old one, part of one, or a word of the key"
+    with scenarios {
+  set_time_limit(120s)
+  entries = each(
+    "Ben=Ola,Ola=Ben",
+    "Ada=Ben,Ben=Cal,Cal=Jo",
+    "Ben=Ben",
+    "Ada=Be,Ned=Bens,Ola=Zz",
+    "Ada=Not,Ned=So,Ben=If,Ola=Key",
+    "Ben=Max",
+    "Ben=Jo,Max=Jo,Eli=Ada",
+  )
+
+  options = "--kind {each(Kind.all).name} --couples 4 --seed 1 --key {each("", "--class 12")}"
+  with_tool(() => check_renamed_text(options, entries))
+}
+
+// Gives about half of the 26 dancers a name of any length, and no two the same.
+fn random_entries(seed: Int) -> Text {
+  var rng = random.new(seed), initials = copy "ABCDEFGHIJKLMNOPQRSTUVWXYZ".bytes
+  rng.shuffle(edit initials)
+  var entries = List<Text>()
+  for dancer in dancers.everyone(26) {
+    if rng.below(2) == 0 and not entries.is_empty() { continue }
+
+    // No usual name has any of these letters second.
+    var name = "{Char(initials[dancer])}{Char("bcfgjkmnprstvwxz"[rng.below(16)])}"
+    for _ in 0..rng.below(3) { name.push('a' + u8(rng.below(26))) }
+    entries.push("{naming.usual.of(dancer)}={name}")
+  }
+
+  rng.shuffle(edit entries)
+  entries.join(",")
+}
+
+test "any list of new names changes only the names" (recipe: Recipe, seed: Int) with scenarios {
+  set_time_limit(120s)
+  with_tool(() => {
+    for more in ["", "--class 2"] {
+      check_renamed_text("{options_for(recipe)} --key {more}", random_entries(seed))
+    }
+  })
+}
+
+test "no entry is lost if --rename is given twice" with scenarios {
+  with_tool(() => {
+    expect run_command("--seed 1 --rename Ben=Bo --rename Ola=Lila")
+      == run_command("--seed 1 --rename Ben=Bo,Ola=Lila")
+  })
+}
+
+test "names that can't be used are refused, and nothing is printed or saved" with scenarios {
+  (value, hint) = each(
+    ("Bob=Jo", "Bob before an =, where it needs one of the usual names: Ada, Ben, Cal,"),
+    ("ben=Jo", "usual names"),
+    ("=Jo", "usual names"),
+    ("Ben=Bo,Bo=Jo", "usual names"),
+    ("Ben=Bruno", "Bruno as a new name, which needs 2 to 4 letters"),
+    ("Ben=B", "2 to 4 letters"),
+    ("Ben=", "2 to 4 letters"),
+    ("Ben=bo", "a capital"),
+    ("Ben=BO", "small ones"),
+    ("Ben=Zoë", "A to Z"),
+    ("Ben=B2", "A to Z"),
+    ("Max=Bruno", "2 to 4 letters"),
+    ("Ben=Bo,Ben=Jo", "Ben twice"),
+    ("Max=Bo,Max=Bo", "Max twice"),
+    ("Ben=Bo --rename Ben=Jo", "Ben twice"),
+    ("''", "OLD=NEW"),
+    ("Ben", "OLD=NEW"),
+    ("Ben=Bo,", "OLD=NEW"),
+    ("Ben=Bo=Jo", "OLD=NEW"),
+    ("'Ben=Bo, Ola=Lila'", "no spaces"),
+    ("Ben=Bo, Ola=Lila", "no spaces"),
+    ("Ben=Ada", "two dancers called Ada, so give Ada or Ben another name"),
+    ("Ben=Rex", "two dancers called Rex"),
+    ("Ben=Jo,Ola=Jo", "two dancers called Jo, so give Ben or Ola another name"),
+    ("Ben=Zoe --couples 13", "two dancers called Zoe"),
+  )
+
+  with_tool(() => {
+    refusal = run_command("--seed 1 --key --out handouts {each("", "--class 2")} --rename {value}")
+    expect refusal.exit_code == 2 and refusal.stdout == ""
+    expect refusal.stderr.contains("--rename") and refusal.stderr.contains(hint)
+    scenarios.main_host().edit_disk(disk => { expect disk.files.is_empty() })
   })
 }

@@ -1,6 +1,7 @@
 // What the dancers are called. Puzzles are made of numbers alone, and names come in only when one
 // is put into words or drawn.
-import ./dancers { Dancer, Side, across_from, max_dancers }
+import system
+import ./dancers { Dancer, Side, across_from, everyone, max_dancers }
 
 // Each letter of the alphabet begins one name, so a reader can write just the initials.
 const usual_names: List<Text> = [
@@ -15,6 +16,62 @@ pub type Names { by_dancer: List<Text> }
 pub const usual = Names { by_dancer: usual_names }
 
 pub fn Names.of(self, dancer: Dancer) -> Text { @by_dancer[dancer] }
+
+// The new names that a teacher asks for, whether or not their dancers are in the puzzle.
+pub type NewNames = Map<Dancer, Text>
+
+// Why the value of `--rename` can't be used.
+pub type Refusal =
+  | not_an_entry(Text)
+  | unknown_dancer(Text)
+  | repeated(Text)
+  | bad_name(Text)
+  | shared_name(name: Text, first: Dancer, second: Dancer)
+
+pub fn Refusal.message(self) -> LogLine {
+  match self {
+    :not_an_entry(entry) =>
+      "--rename needs OLD=NEW in place of {entry}, with commas between entries and no spaces"
+    :unknown_dancer(name) => "--rename has {name} before an =, where it needs one of the usual names: {system.unquoted_line(usual_names.sorted().join(", "))}"
+    :repeated(name) => "--rename has {name} twice before an =, so remove one of those entries"
+    :bad_name(name) => "--rename has {name} as a new name, which needs 2 to 4 letters from A to Z: a capital, and then small ones"
+    :shared_name(name, first, second) => "--rename would leave two dancers called {name}, so give {usual.of(first)} or {usual.of(second)} another name"
+  }
+}
+
+// Reads values such as "Ben=Bo,Ola=Lila" as one list.
+pub fn parse(values: [Text]) -> NewNames {
+  var new_names = NewNames()
+  for entry in values.flat_map(value => value.split(',').list()) {
+    [old_name, new_name] = entry.split('=').list() else fail Refusal.not_an_entry(entry)
+    if entry.has(' ') { fail Refusal.not_an_entry(entry) }
+    dancer = Dancer(usual_names.find(old_name) else fail Refusal.unknown_dancer(old_name))
+    if new_names.has(dancer) { fail Refusal.repeated(old_name) }
+    if not is_name(new_name) { fail Refusal.bad_name(new_name) }
+    new_names[dancer] = new_name
+  }
+
+  new_names
+}
+
+fn is_name(text: Str) -> Bool {
+  2 <= text.size <= 4
+    and text[0] is 'A'..='Z'
+    and text.bytes[1..].all(letter => letter is 'a'..='z')
+}
+
+// The names at a dance of `count` people. If two of them had the same one, a reader couldn't tell
+// which a list or an answer meant.
+pub fn renamed(new_names: NewNames, count: Int) -> Names {
+  var by_dancer = List<Text>()
+  for dancer in everyone(count) {
+    name = new_names.get(dancer) else usual.of(dancer)
+    if by_dancer.find(name) is some(first) { fail Refusal.shared_name(name, Dancer(first), dancer) }
+    by_dancer.push(name)
+  }
+
+  Names { by_dancer }
+}
 
 expect Side.leaders.members(6).map(dancer => usual.of(dancer)) == ["Ada", "Ben", "Cal"]
 expect across_from(0, 6).map(dancer => usual.of(dancer)) == ["Ned", "Ola", "Pia"]
