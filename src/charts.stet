@@ -30,13 +30,13 @@ pub fn draw_list(edit page: Page, frame: Frame, size: Int, owner: Dancer, cells:
   baseline = frame.y + frame.height / 2 + size / 3
   page.box(frame_at(frame, 0), color_of(side_of(owner)), "none")
   label = Font { size, color: "white", weight: "bold", anchor: :middle }
-  page.text(center_of(frame, 0), baseline, label, page.names.of(owner))
+  draw_name(edit page, frame, 0, baseline, label, owner)
   for place, cell in cells {
     box = frame_at(frame, place + 1)
     page.box(box, cell.look.fill, cell.look.outline)
     dancer = cell.dancer else continue
     font = Font { size, color: cell.look.color, weight: cell.look.weight, anchor: :middle }
-    page.text(center_of(frame, place + 1), baseline, font, page.names.of(dancer))
+    draw_name(edit page, frame, place + 1, baseline, font, dancer)
     right = box.x + box.width
     if cell.look.is_struck {
       page.line((box.x + 3, baseline + 2), (right - 3, baseline - size + 1), cell.look.color)
@@ -59,6 +59,19 @@ fn frame_at(first: Frame, column: Int) -> Frame {
 }
 
 fn center_of(first: Frame, column: Int) -> Int { first.x + column * first.width + first.width / 2 }
+
+// Draws a name in the middle of a column, and clear of the edges of its box.
+fn draw_name(
+  edit page: Page,
+  first: Frame,
+  column: Int,
+  baseline: Int,
+  font: Font,
+  dancer: Dancer,
+) {
+  room = frame_at(first, column).width - 2
+  page.text_with_names(center_of(first, column), baseline, font, page.names.of(dancer), room)
+}
 
 const row_height = 32
 
@@ -110,13 +123,21 @@ pub fn draw_couples(edit page: Page, count: Size, partners: Arrangement?) {
   leaders = Side.leaders.members(count)
   per_line = leaders.size.ceil_div(leaders.size.ceil_div(7))
   width = content_width / per_line
+  reach = width / 2 - 4  // How far a couple's names may go from its middle.
   for index, leader in leaders {
     x = margin + index % per_line * width + width / 2
     top = page.y + index / per_line * 104
     page.dancing_couple(x, top, index)
-    page.text(x + 4, top + 90, Font { size: 14, anchor: :end }, "{page.names.of(leader)} &")
+    first_half = "{page.names.of(leader)} &"
+    page.text_with_names(x + 4, top + 90, Font { size: 14, anchor: :end }, first_half, reach + 4)
     if partners is some(known) {
-      page.text(x + 8, top + 90, Font { size: 14 }, page.names.of(known[leader]))
+      page.text_with_names(
+        x + 8,
+        top + 90,
+        Font { size: 14 },
+        page.names.of(known[leader]),
+        reach - 8,
+      )
     } else {
       page.line((x + 8, top + 92), (x + 50, top + 92), ink)
     }
@@ -137,13 +158,13 @@ pub fn draw_scratch_grid(edit page: Page, count: Size) {
 
   for column, follower in Side.followers.members(count) {
     font = Font { size: 14, color: color_of(:followers), weight: "bold", anchor: :middle }
-    page.text(center_of(frame, column + 1), page.y + 14, font, page.names.of(follower))
+    draw_name(edit page, frame, column + 1, page.y + 14, font, follower)
   }
 
   page.y += 21
   for leader in Side.leaders.members(count) {
     font = Font { size: 14, color: color_of(:leaders), weight: "bold", anchor: :middle }
-    page.text(center_of(frame, 0), page.y + 22, font, page.names.of(leader))
+    draw_name(edit page, frame, 0, page.y + 22, font, leader)
     for column in 1..=count / 2 {
       page.box(frame_at(Frame { ..frame, y: page.y }, column), "white", rule)
     }

@@ -61,7 +61,7 @@ fn draw_card(edit page: Page, index: Size, explanation: Explanation, lists: [Exc
 
   for line in wording.wrap(explanation.reason, column_letters) {
     y += 15
-    page.text(x, y, Font { size: 12 }, line)
+    page.text_with_names(x, y, Font { size: 12 }, line, column_width)
   }
 
   y + 6

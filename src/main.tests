@@ -4,7 +4,7 @@ import server/scenarios { CommandResult, read_file, run_command, write_file }
 import ./dancers
 import ./proofreader
 import ./reader
-import ./viewer { Picture, Typeface }
+import ./viewer { Mark, Picture, Typeface }
 
 fn with_tool(scene: fn()) { scenarios.run(main, autostart: false, scene) }
 
@@ -40,8 +40,8 @@ test "the printed puzzle and key are right for every kind, level and size" with 
 // What one run prints, and how the pictures that it saves look in one typeface.
 type Handout { printed: Text, sheet: Picture, key: Picture }
 
-fn handout_for(recipe: Recipe, typeface: Typeface) -> Handout {
-  printed = run_command("{options_for(recipe)} --key --out class").stdout
+fn handout_for(recipe: Recipe, typeface: Typeface, more_options: Str = "") -> Handout {
+  printed = run_command("{options_for(recipe)} --key --out class {more_options}").stdout
   stem = "class/{recipe.kind.name}-{recipe.level.name}-{recipe.couples}-seed{recipe.seed}"
   Handout {
     printed,
@@ -420,19 +420,20 @@ test "saving a class replaces its files and lists them, and saves no single pict
   })
 }
 
-// Changes each word that `entries` has as an OLD, all at once. Any other word stays as it is.
-fn reworded(text: Str, entries: Str) -> Text {
-  changes = Map.of(
-    entries.split(',').list(),
-    entry => (Text(entry[..entry.find_or_end('=')]), Text(entry[entry.find_or_end('=') + 1..])),
-  )
+fn changes_in(entries: Str) -> Map<Text, Text> {
+  sides = entries.split(',').map(entry => entry.split('=').list())
+  Map.of(sides, words => (Text(words[0]), Text(words[1])))
+}
+
+// Changes whole words, all at once.
+fn reworded(text: Str, changes: Map<Text, Text>) -> Text {
   runs = text.bytes.chunks_by(byte => byte.is_letter()).map(run => run.utf8_lossy())
   runs.map(run => changes.get(run) else run).join("")
 }
 
 // The same, but a table's row keeps the columns that it has with any names.
 fn renamed_by_hand(printed: Str, entries: Str) -> Text {
-  lines = reworded(printed, entries).split('\n').map(line => {
+  lines = reworded(printed, changes_in(entries)).split('\n').map(line => {
     if not line.starts_with("  ") { return Text(line) }
     words = line.words().list()
     ("  {words[0].pad_end(9)}" + words[1..].map(word => word.pad_end(5)).join("")).trim_end()
@@ -563,5 +564,59 @@ test "names that can't be used are refused, and nothing is printed or saved" wit
     expect refusal.exit_code == 2 and refusal.stdout == ""
     expect refusal.stderr.contains("--rename") and refusal.stderr.contains(hint)
     scenarios.main_host().edit_disk(disk => { expect disk.files.is_empty() })
+  })
+}
+
+// Gives each of the 26 dancers a capital of their own, and then `rest`.
+fn entries_ending(rest: Str) -> Text {
+  entries = dancers.everyone(26).map(dancer => {
+    "{naming.usual.of(dancer)}={Char("WMOQGDHNUABCKRVXZEPSTYFLIJ"[dancer])}{rest}"
+  })
+
+  entries.join(",")
+}
+
+// Each new name goes back to the usual one. A usual name that was left in by mistake gets the new
+// one, so that the proofreader sees it.
+fn with_usual_names(picture: Picture, entries: Str) -> Picture {
+  reversed = entries.split(',').map(entry => entry.split('=').list().reversed().join("="))
+  swaps = changes_in("{entries},{reversed.join(",")}")
+  marks = picture.marks.map(mark => Mark { ..mark, words: reworded(mark.words, swaps) })
+  Picture { ..picture, marks }
+}
+
+fn check_renamed_pictures(recipe: Recipe, entries: Str) {
+  printed = run_command("{options_for(recipe)} --key").stdout
+  for typeface in Typeface.all {
+    handout = handout_for(recipe, typeface, "--rename {entries}")
+    handout.sheet.check_layout()
+    handout.key.check_layout()
+    proofreader.check_sheet(with_usual_names(handout.sheet, entries), printed)
+    proofreader.check_key(with_usual_names(handout.key, entries), printed)
+  }
+}
+
+test "the widest and the narrowest names fit the pictures, for every kind and size" with scenarios {
+  set_time_limit(120s)
+  recipe = Recipe { kind: each(Kind.all), level: :hard, couples: Couples(each(4..=13)), seed: 5 }
+  with_tool(() => check_renamed_pictures(recipe, entries_ending(each("mmm", "j"))))
+}
+
+test "the pictures have any new names in place of the usual ones" (recipe: Recipe, seed: Int)
+    with scenarios {
+  set_time_limit(120s)
+  with_tool(() => check_renamed_pictures(recipe, random_entries(seed)))
+}
+
+test "an entry that renames nobody in the puzzle leaves its pictures as they were" with scenarios {
+  with_tool(() => {
+    saved = ["", "--rename Max=Emma,Zoe=Ada,Quin=Quin"].map(more => {
+      _ = run_command("--couples 12 --seed 1 --out class {more}")
+      [".svg", "-key.svg"].map(
+        end => read_file("class/pairs-medium-12-seed1{end}") else panic("not saved")
+      )
+    })
+
+    expect saved[0] == saved[1]
   })
 }

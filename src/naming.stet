@@ -17,6 +17,12 @@ pub const usual = Names { by_dancer: usual_names }
 
 pub fn Names.of(self, dancer: Dancer) -> Text { @by_dancer[dancer] }
 
+// Whether the text has the name of a dancer who usually has another.
+pub fn Names.has_new_one_in(self, text: Str) -> Bool {
+  everyone(@by_dancer.size)
+    .any(dancer => @of(dancer) != usual.of(dancer) and text.contains(@of(dancer)))
+}
+
 // The new names that a teacher asks for, whether or not their dancers are in the puzzle.
 pub type NewNames = Map<Dancer, Text>
 

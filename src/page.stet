@@ -72,6 +72,45 @@ pub fn Page.text(edit self, x: Int, baseline: Int, font: Font, words: Str) {
   @marks.push(text_mark(x, baseline, font, words))
 }
 
+// Draws text that names dancers. The layout has room for the usual names, but a new one may be much
+// wider, so text that has one is narrowed if it could take up more than `room`.
+pub fn Page.text_with_names(edit self, x: Int, baseline: Int, font: Font, words: Str, room: Int) {
+  percent = percent_that_fits(font, words, room)
+  if percent >= 100 or not @names.has_new_one_in(words) {
+    @text(x, baseline, font, words)
+    return
+  }
+
+  // The shift keeps the text anchored at `x`.
+  (scale, shift) = (F64(percent) / 100.0, F64(x * (100 - percent)) / 100.0)
+  @marks.push("""
+    <g transform="matrix({scale} 0 0 1 {shift} 0)">{text_mark(x, baseline, font, words)}</g>
+    """)
+}
+
+fn percent_that_fits(font: Font, words: Str, room: Int) -> Int {
+  is_bold = font.weight == "bold"
+  hundredths = font.size * words.char_list().sum(letter => greatest_width(letter, is_bold))
+  room * 100 * 100 / hundredths
+}
+
+// A letter is at most this wide in Helvetica, Arial or DejaVu Sans, as a percentage of the font's
+// size.
+fn greatest_width(letter: Char, is_bold: Bool) -> Int {
+  (normal, bold) = match letter {
+    'i' | 'j' | 'l' | 'I' | '\'' => (30, 38)
+    ' ' | '.' | ',' | ':' | ';' => (34, 40)
+    'f' | 'r' | 't' | '(' | ')' | '-' => (42, 50)
+    'c' | 's' | 'z' | 'J' | 'L' => (56, 64)
+    'm' | 'W' => (99, 111)
+    'w' | 'M' => (87, 100)
+    'A'..='Z' | '&' => (79, 88)
+    else => (64, 72)
+  }
+
+  if is_bold { bold } else { normal }
+}
+
 pub fn text_mark(x: Int, baseline: Int, font: Font, words: Str) -> Html {
   """
     <text x="{x}" y="{baseline}" font-size="{font.size}" font-weight="{font.weight}" text-anchor="{font.anchor.name}" fill="{font.color}">{words}</text>

@@ -17,6 +17,34 @@ fn Area.moved(self, x: Int, y: Int) -> Area {
   Area { left: @left + x, top: @top + y, right: @right + x, bottom: @bottom + y }
 }
 
+// What a group does to its marks: it scales their width to a percentage, and then moves them. The
+// move across is in hundredths.
+data Transform { percent: Int, across: Int, down: Int }
+
+fn read_transform(element: Str) -> Transform {
+  if element.contains("\"translate(") {
+    [across, down] = numbers_in(between(element, "\"translate(", ")\"")) else panic("two numbers")
+    return Transform { percent: 100, across: 100 * across, down }
+  }
+
+  hundredths = between(element, "\"matrix(", ")\"").words().map(word => {
+    (100.0 * (word.to_float() else panic("not a number"))).round().to_int() else panic("too large")
+  })
+
+  // Text may be narrowed, though not to much less than half its width, and it keeps its height.
+  [percent, 0, 0, 100, across, 0] = hundredths else panic("it does more than narrow")
+  expect 45 <= percent < 100
+  Transform { percent, across, down: 0 }
+}
+
+fn Area.transformed(self, transform: Transform) -> Area {
+  (left, right) = (
+    (@left * transform.percent + transform.across) / 100,
+    (@right * transform.percent + transform.across) / 100,
+  )
+  Area { ..self, left, right }.moved(0, transform.down)
+}
+
 // A rule is a level line, and a strike is a slanting one.
 pub type Shape = text | box | rule | strike | figure
 
@@ -47,19 +75,20 @@ pub fn look_at(svg: Str, typeface: Typeface) -> Picture {
   expect elements[2] == "<rect width=\"{width}\" height=\"{height}\" fill=\"white\"/>"
   expect elements.last() == "</svg>"
 
-  var marks = List<Mark>(), groups = List<List<Int>>()
+  var marks = List<Mark>(), groups = List<Transform>()
   for layer, element in elements[3..elements.size - 1] {
     for part in element.split_text("=\"").list().reversed()[1..] {
       expect known_attributes.has(part.words().last() else "")
     }
 
     if element.starts_with("<g ") {
-      groups.push(numbers_in(between(element, "\"translate(", ")\"")))
+      groups.push(read_transform(element))
     } else if element == "</g>" {
       expect groups.pop() is not none
     } else {
       mark = read_mark(element, typeface)
-      area = mark.area.moved(groups.sum(shift => shift[0]), groups.sum(shift => shift[1]))
+      var area = mark.area
+      for group in reverse groups { area = area.transformed(group) }
       marks.push(Mark { ..mark, area, layer })
     }
   }
