@@ -1,7 +1,7 @@
 // A class's marking list, drawn for paper.
 import ./class_set { Assignment }
 import ./naming { Names }
-import ./page { Font, Page, margin }
+import ./page { Font, Page, content_width, margin }
 import ./puzzle { Recipe }
 import ./wording
 
@@ -18,11 +18,13 @@ pub fn drawing(first: Recipe, class: [Assignment], names: Names) -> Page {
   for index, assignment in class {
     if index > 0 { page.allow_break() }
     for row, line in entry_lines(assignment, names) {
-      page.text(
-        if row == 0 { margin } else { margin + indent },
+      inset = if row == 0 { 0 } else { indent }
+      page.text_with_names(
+        margin + inset,
         page.y + 15,
         Font { size: 14 },
         line,
+        content_width - inset,
       )
       page.y += 19
     }
@@ -35,7 +37,12 @@ pub fn drawing(first: Recipe, class: [Assignment], names: Names) -> Page {
 
 // A line ends only after a whole couple, or a whole list's names.
 fn entry_lines(assignment: Assignment, names: Names) -> List<Text> {
+  entry = assignment.marking_entry(names)
+
+  // New names don't add a second line, or a class of 30 could need a second page.
+  if assignment.marking_entry(naming.usual).size <= entry_letters { return [entry] }
+
   separator = wording.answer_separator(assignment.recipe.kind)
-  parts = assignment.marking_entry(names).replace("{separator} ", "{separator}\n")
+  parts = entry.replace("{separator} ", "{separator}\n")
   wording.wrap_parts(parts.lines(), entry_letters)
 }

@@ -333,18 +333,26 @@ fn check_marking_list(first: Recipe, size: Int, printed: Str, typeface: Typeface
   pages.size
 }
 
-// Compares each sheet's and key's pages with what its seed makes alone.
-fn check_saved_class(first: Recipe, size: Int, typeface: Typeface) {
-  printed = run_command("{options_for(first)} --class {size} --key --out sets").stdout
+// Compares each sheet's and key's pages with what its seed makes alone, with the same new names.
+fn check_saved_class(first: Recipe, size: Int, typeface: Typeface, entries: Str = "") {
+  renaming = if entries.is_empty() { "" } else { "--rename {entries}" }
+  printed = run_command("{options_for(first)} --class {size} --key --out sets {renaming}").stdout
   _ = check_marking_list(first, size, printed, typeface)
   var sheets = viewer.look_at_pages(saved_for_class(first, size, "sheets.html"), typeface)
   var keys = viewer.look_at_pages(saved_for_class(first, size, "keys.html"), typeface)
   for index, single in one_at_a_time(first, size) {
-    alone = handout_for(Recipe { ..first, seed: single.seed }, typeface)
+    alone = handout_for(Recipe { ..first, seed: single.seed }, typeface, renaming)
     sheet = viewer.take_pages(edit sheets, "Sheet {index + 1}")
-    proofreader.check_sheet_pages(sheet, index + 1, alone.sheet, alone.printed)
+      .map(page => with_usual_names(page, entries))
+    proofreader.check_sheet_pages(
+      sheet,
+      index + 1,
+      with_usual_names(alone.sheet, entries),
+      single.printed,
+    )
     key = viewer.take_pages(edit keys, "Sheet {index + 1}")
-    proofreader.check_key_pages(key, alone.key, alone.printed)
+      .map(page => with_usual_names(page, entries))
+    proofreader.check_key_pages(key, with_usual_names(alone.key, entries), single.printed)
   }
 
   expect sheets.is_empty() and keys.is_empty()
@@ -579,6 +587,7 @@ fn entries_ending(rest: Str) -> Text {
 // Each new name goes back to the usual one. A usual name that was left in by mistake gets the new
 // one, so that the proofreader sees it.
 fn with_usual_names(picture: Picture, entries: Str) -> Picture {
+  if entries.is_empty() { return picture }
   reversed = entries.split(',').map(entry => entry.split('=').list().reversed().join("="))
   swaps = changes_in("{entries},{reversed.join(",")}")
   marks = picture.marks.map(mark => Mark { ..mark, words: reworded(mark.words, swaps) })
@@ -618,5 +627,28 @@ test "an entry that renames nobody in the puzzle leaves its pictures as they wer
     })
 
     expect saved[0] == saved[1]
+  })
+}
+
+test "a class's pages have the new names, however wide they are" with scenarios {
+  set_time_limit(120s)
+  first = Recipe {
+    kind: each(Kind.all),
+    level: :hard,
+    couples: Couples(each(4, 6, 7, 13)),
+    seed: 5,
+  }
+
+  with_tool(() => check_saved_class(first, 2, :dejavu_sans, entries_ending("mmm")))
+}
+
+test "a marking list for 30 pairs sheets at 5 couples takes one page with any names"
+    with scenarios {
+  set_time_limit(120s)
+  first = Recipe { kind: :pairs, level: :medium, couples: 5, seed: each(42, Int.min_value()) }
+  renaming = "--rename {entries_ending(each("mmm", "ena"))}"
+  with_tool(() => {
+    printed = run_command("{options_for(first)} --class 30 --key --out sets {renaming}").stdout
+    for typeface in Typeface.all { expect check_marking_list(first, 30, printed, typeface) == 1 }
   })
 }

@@ -99,7 +99,7 @@ fn percent_that_fits(font: Font, words: Str, room: Int) -> Int {
 fn greatest_width(letter: Char, is_bold: Bool) -> Int {
   (normal, bold) = match letter {
     'i' | 'j' | 'l' | 'I' | '\'' => (30, 38)
-    ' ' | '.' | ',' | ':' | ';' => (34, 40)
+    ' ' | '.' | ',' => (34, 40)
     'f' | 'r' | 't' | '(' | ')' | '-' => (42, 50)
     'c' | 's' | 'z' | 'J' | 'L' => (56, 64)
     'm' | 'W' => (99, 111)

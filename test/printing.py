@@ -65,12 +65,13 @@ if __name__ == "__main__":
         pathlib.Path(os.environ["SKIP_FILE"]).write_text("Chromium isn't installed")
         sys.exit()
 
-    for options in ["--class 2", "--class 2 --kind rankings --couples 13"]:
+    for options in ["--class 2", "--class 2 --kind rankings --couples 13",
+                    "--class 1 --couples 7 --rename Ben=Emma,Ola=Wmmm"]:
         command = [os.environ["PROGRAM"], *options.split(), "--seed", "987650", "--out", "sets"]
         subprocess.run(command, check=True, capture_output=True)
 
     paths = sorted(pathlib.Path("sets").glob("*/*.html"))
-    assert len(paths) == 6
+    assert len(paths) == 9
     for path in paths:
         for paper in PAPER_WIDTHS:
             check(path, paper)
