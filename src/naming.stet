@@ -11,6 +11,8 @@ const usual_names: List<Text> = [
 
 // A name for each dancer in a puzzle.
 pub type Names { by_dancer: List<Text> }
+  // A name never leaves a reader in doubt about who is meant.
+  claim every a in 0..@by_dancer.size, b in 0..a { @by_dancer[a] != @by_dancer[b] }
 
 // These serve for a puzzle of any size.
 pub const usual = Names { by_dancer: usual_names }
@@ -66,9 +68,25 @@ fn is_name(text: Str) -> Bool {
     and text.bytes[1..].all(letter => letter is 'a'..='z')
 }
 
+spec fn wanted_name(new_names: NewNames, dancer: Dancer) -> Text {
+  if new_names.has(dancer) { new_names[dancer] } else { usual_names[dancer] }
+}
+
 // The names at a dance of `count` people. If two of them had the same one, a reader couldn't tell
 // which a list or an answer meant.
 pub fn renamed(new_names: NewNames, count: Int) -> Names {
+  require 0 <= count <= max_dancers
+
+  // Each dancer has the name that was asked for, or else their usual one.
+  claim if succeeds {
+    result.by_dancer.size == count
+      and every dancer in 0..count { result.of(dancer) == wanted_name(new_names, dancer) }
+  }
+
+  // It's refused only if two dancers who are at this dance would have the same name.
+  claim fails
+    == any a in 0..count, b in 0..a { wanted_name(new_names, a) == wanted_name(new_names, b) }
+
   var by_dancer = List<Text>()
   for dancer in everyone(count) {
     name = new_names.get(dancer) else usual.of(dancer)
