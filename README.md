@@ -48,6 +48,25 @@ printing the file's address. If another browser's preview shows it, turn off hea
 The largest set takes about 15 seconds to make. For pairs, its keys.html has 120 MB and 1,200 pages,
 and a browser takes minutes to print it.
 
+## Giving a dancer another name
+    tmp/main --class 30 --out tmp/handouts --rename Ben=Bo,Ola=Lila
+
+If a student has a dancer's name, change the dancer's. These are the usual names, to compare with the
+class roll. A puzzle for 5 couples has the first five on each side.
+
+| Side | Usual names |
+|-|-|
+| Leaders | Ada, Ben, Cal, Dot, Eli, Fay, Gus, Hal, Ida, Jon, Kit, Lou, Max |
+| Followers | Ned, Ola, Pia, Quin, Rex, Sam, Tia, Uma, Val, Wes, Xan, Yui, Zoe |
+
+Each entry is `OLD=NEW`, with commas between entries and no spaces. OLD is a usual name, and NEW has
+two to four letters from A to Z: a capital, and then small ones. The dancer has the new name in all
+that's printed or saved, and the puzzle stays the same. In a picture, a wide name is narrowed to fit.
+
+One list can serve for a whole term, since an entry for a dancer who isn't in the puzzle changes
+nothing. But no two dancers in a puzzle may have the same name, so `Ben=Ada` is refused unless Ada is
+renamed too. The line by the title doesn't have the list, so give it again when you make a lost key.
+
 ## What's proved, and what's only tested
 These are proved of any puzzle that's made, for every seed and size:
 - The sheet has exactly one answer, and it's the key's: no other lists and couples agree with the sheet
@@ -65,11 +84,15 @@ These are proved of any puzzle that's made, for every seed and size:
 These are proved of any class set that's made:
 - It has as many sheets as were asked for, numbered from 1, and the first has the first seed. Each is
   the puzzle that its own seed makes, of the given kind, level and size.
-- No two sheets have the same answer, as the marking list words it. Couples that are copied from
-  another student's pairs sheet are never stable.
+- No two sheets have the same answer, as the marking list words it with the usual names. Couples that
+  are copied from another student's pairs sheet are never stable.
 - When a drawing's blocks, such as a table or a row of cards, are shared out among pages, each is on
   just one page, whole and in order, and ends within it. No page is empty. That each block is short
   enough for a page is checked on every run. Where the blocks begin and end is only tested.
+
+These are proved of the names that are chosen for a puzzle, once the entries of `--rename` are read:
+- Each dancer gets the name that was asked for, or else their usual one, and no two get the same.
+- The entries are then refused only if two dancers who are in the puzzle would have the same name.
 
 A puzzle's proofs stop at its data, before it's put into words or drawn, and no proof shows that a
 puzzle or a set is always made. Three things that they rely on are checked on every run, and the
@@ -93,13 +116,17 @@ These are only tested:
   printed sheet and marking entry, and each saved sheet and key, matches a run for its seed alone.
 - The saved pages have all that the single pictures have, with text of the same size, and their labels
   and page counts are right. No break cuts a table, a card or an entry, or parts it from its heading.
+- `--rename` is read rightly, and a value that can't be used is refused. What's printed then differs
+  only in the names, and a class has the same seeds. The pictures and pages have the new names in the
+  same places, and even the widest fit.
 - Each page prints on one side of Letter and of A4, and a sheet's printout has no seed. That's tested
   in Chromium, and in no other browser.
 
 ## The code
 src/puzzle.stet makes a puzzle. It has invent.stet adjust the lists until arrangements.stet finds just
 one, and blanks.stet hide some rankings. pairs.stet and rankings.stet work out the keys, and have the
-main claims. wording.stet has the sentences, for plain_text.stet and the pictures.
+main claims. wording.stet has the sentences, for plain_text.stet and the pictures. They get the dancers'
+names from naming.stet, which also reads `--rename`.
 
 class_set.stet chooses a class's puzzles, and class_files.stet makes its three web pages. A drawing
 says where a page may break, and paper.stet splits it there.
