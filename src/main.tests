@@ -586,23 +586,33 @@ fn entries_ending(rest: Str) -> Text {
 
 // Each new name goes back to the usual one. A usual name that was left in by mistake gets the new
 // one, so that the proofreader sees it.
+fn swaps_for(entries: Str) -> Map<Text, Text> {
+  reversed = entries.split(',').map(entry => entry.split('=').list().reversed().join("="))
+  changes_in("{entries},{reversed.join(",")}")
+}
+
 fn with_usual_names(picture: Picture, entries: Str) -> Picture {
   if entries.is_empty() { return picture }
-  reversed = entries.split(',').map(entry => entry.split('=').list().reversed().join("="))
-  swaps = changes_in("{entries},{reversed.join(",")}")
+  swaps = swaps_for(entries)
   marks = picture.marks.map(mark => Mark { ..mark, words: reworded(mark.words, swaps) })
   Picture { ..picture, marks }
 }
 
+// A new name may also be a word, such as "An", so the printed text is changed back in the same way.
 fn check_renamed_pictures(recipe: Recipe, entries: Str) {
-  printed = run_command("{options_for(recipe)} --key").stdout
   for typeface in Typeface.all {
     handout = handout_for(recipe, typeface, "--rename {entries}")
     handout.sheet.check_layout()
     handout.key.check_layout()
+    printed = reworded(handout.printed, swaps_for(entries))
     proofreader.check_sheet(with_usual_names(handout.sheet, entries), printed)
     proofreader.check_key(with_usual_names(handout.key, entries), printed)
   }
+}
+
+test "the pictures are right if a new name is also one of their words" with scenarios {
+  recipe = Recipe { kind: each(Kind.all), level: :easy, couples: 4, seed: 0 }
+  with_tool(() => check_renamed_pictures(recipe, "Ada=An,Ned=If,Ben=In"))
 }
 
 test "the widest and the narrowest names fit the pictures, for every kind and size" with scenarios {
