@@ -68,37 +68,39 @@ nothing. But no two dancers in a puzzle may have the same name, so `Ben=Ada` is 
 renamed too. The line by the title doesn't have the list, so give it again when you make a lost key.
 
 ## What's proved, and what's only tested
+The proofs are about the puzzles, names and page breaks that the program works out. Reading the options,
+and turning the results into words, pictures and pages, are only tested. So is that a puzzle or a class
+set can always be found.
+
 These are proved of any puzzle that's made, for every seed and size:
-- The sheet has exactly one answer, and it's the key's: no other lists and couples agree with the sheet
-  and are stable. In that answer every dancer has exactly one partner, and no two would both leave.
+- The sheet has exactly one answer, and it's the key's. In that answer every dancer has exactly one
+  partner, and no two would both leave theirs.
 - The sheet shows just the rankings and couples that the key's reasons start from. A pairs sheet has no
   couples, and a rankings sheet has at least one blank.
-- Each step follows from the visible rankings and the earlier steps that it cites. What it says of the
-  lists is true, including that two dancers are each other's best choice left. If what it strikes out
-  were so, the two dancers whom it names would leave their partners. If not, a rankings step's closing
-  "So Ola ranks…" has to hold.
-- The key never strikes out part of the answer. A pairs key strikes out every other pair, once each.
+- Each step of the key follows from the visible rankings and the earlier steps that it cites, and what
+  it says of the lists is true. What it strikes out would make the two dancers whom it names leave
+  their partners. In a rankings key, the names that it then writes in the blanks are right.
+- The key never strikes out part of the answer. A pairs key strikes out all the other pairs, once each.
 - The couples of a rankings puzzle are the only stable ones for its lists.
 - A hard puzzle has no two dancers who are each other's first choice, even behind a blank.
+
+That there's exactly one answer rests on checks that are made on every run: the key's steps have to
+leave just one answer, it has to be stable, and the blanks have to fill in to the lists that were
+invented. It's proved that a puzzle that passes has no other answer, and one that fails is never printed.
 
 These are proved of any class set that's made:
 - It has as many sheets as were asked for, numbered from 1, and the first has the first seed. Each is
   the puzzle that its own seed makes, of the given kind, level and size.
-- No two sheets have the same answer, as the marking list words it with the usual names. Couples that
-  are copied from another student's pairs sheet are never stable.
-- When a drawing's blocks, such as a table or a row of cards, are shared out among pages, each is on
-  just one page, whole and in order, and ends within it. No page is empty. That each block is short
-  enough for a page is checked on every run. Where the blocks begin and end is only tested.
+- No two pairs sheets have the same couples, so a copied answer is always wrong.
+- No two rankings sheets have the same answer in the marking list, with the usual names. That the list
+  gives just the missing names, and that renaming keeps the answers different, are only tested.
+- Choosing the page breaks loses, repeats, reorders and splits no block, such as a table or a row of
+  cards. Each page gets at least one block, and no more than fit. That a block is short enough for a
+  page is checked on every run. That each table or card lies within one block is only tested.
 
 These are proved of the names that are chosen for a puzzle, once the entries of `--rename` are read:
 - Each dancer gets the name that was asked for, or else their usual one, and no two get the same.
-- The entries are then refused only if two dancers who are in the puzzle would have the same name.
-
-A puzzle's proofs stop at its data, before it's put into words or drawn, and no proof shows that a
-puzzle or a set is always made. Three things that they rely on are checked on every run, and the
-program would stop before it printed a puzzle that failed one: that the strikes leave one arrangement,
-that it's stable (by a check that's proved right), and that the blanks fill in to the lists that were
-invented.
+- Well-formed entries are refused only if two dancers who are in the puzzle would have the same name.
 
 These are only tested:
 - The words match the data. For every kind, level and size, a test reads the printed puzzle back,
