@@ -662,3 +662,23 @@ test "a marking list for 30 pairs sheets at 5 couples takes one page with any na
     for typeface in Typeface.all { expect check_marking_list(first, 30, printed, typeface) == 1 }
   })
 }
+
+test "a key that's remade without the new names has another heading, and replaces nothing"
+    with scenarios {
+  with_tool(() => {
+    swapped = run_command("--seed 42 --key --rename Ben=Ada,Ada=Ben --out w")
+    expect swapped.stdout.starts_with(
+      "Partners Who Will Stay (pairs, medium, 5 couples, seed 42, renamed)\n"
+    )
+    expect swapped.stdout.ends_with(
+      "Answer: Ben & Pia, Ada & Ola, Cal & Ned, Dot & Quin, Eli & Rex\n"
+    )
+    names = ["pairs-medium-5-seed42-renamed.svg", "pairs-medium-5-seed42-renamed-key.svg"]
+    expect swapped.stderr == "Saved {names[0]}\nSaved {names[1]}\n"
+    pictures = names.map(name => read_file("w/{name}") else panic("{name} isn't saved"))
+
+    remade = run_command("--seed 42 --key --out w")
+    expect remade.stdout.starts_with("Partners Who Will Stay (pairs, medium, 5 couples, seed 42)\n")
+    for index, name in names { expect read_file("w/{name}") == pictures[index] }
+  })
+}
