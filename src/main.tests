@@ -1,7 +1,7 @@
 // These tests run the real main on a simulated machine, and trust nothing but what it prints.
 import random
 import server/scenarios { CommandResult, read_file, run_command, write_file }
-import ./dancers
+import ./dancers { Dancer }
 import ./proofreader
 import ./reader
 import ./viewer { Mark, Picture, Typeface }
@@ -681,4 +681,46 @@ test "a key that's remade without the new names has another heading, and replace
     expect remade.stdout.starts_with("Partners Who Will Stay (pairs, medium, 5 couples, seed 42)\n")
     for index, name in names { expect read_file("w/{name}") == pictures[index] }
   })
+}
+
+// Swaps two dancers' names. They may be the same dancer, and either may be absent from the puzzle.
+// Each heading that's printed or saved, and each file's path, has to say whether a name is new.
+fn check_marks(recipe: Recipe, is_class: Bool, one: Dancer, other: Dancer) {
+  (ones, others) = (naming.usual.of(one), naming.usual.of(other))
+  entries = if one == other { "{ones}={ones}" } else { "{ones}={others},{others}={ones}" }
+  is_renamed = one != other and min(one, other) < 2 * recipe.couples
+  class = if is_class { "--class 2" } else { "" }
+  ran = run_command("{options_for(recipe)} {class} --rename {entries} --key --out w")
+  paths = scenarios.main_host().edit_disk(disk => disk.files.keys())
+  expect ran.exit_code == 0 and paths.size == if is_class { 3 } else { 2 }
+  var documents: List<List<Text>> = [ran.stdout.lines().map(line => Text(line.trim_suffix(")")))]
+  for path in paths {
+    expect path.contains("-renamed") == is_renamed
+    documents.push(reader.texts_in(read_file(path) else panic("{path} is gone")))
+  }
+
+  sort = "{recipe.kind.name}, {recipe.level.name}, {recipe.couples} couples"
+  for lines in documents {
+    headings = lines.filter(line => line.contains(sort))
+    expect not headings.is_empty()
+    expect headings.filter(heading => heading.ends_with(", renamed") != is_renamed) == []
+  }
+}
+
+test "a puzzle is marked as renamed everywhere, exactly when one of its dancers has a new name" (
+  recipe: Recipe,
+  is_class: Bool,
+  one: Dancer,
+  other: Dancer,
+) with scenarios {
+  set_time_limit(120s)
+  with_tool(() => check_marks(recipe, is_class, one, other))
+}
+
+// At 4 couples, dancer 7 is the last who is in the puzzle.
+test "a puzzle is marked as renamed for its first and last dancers, and not for an absent one"
+    with scenarios {
+  recipe = Recipe { kind: each(Kind.all), level: :easy, couples: 4, seed: 1 }
+  (one, other) = (Dancer(each(0, 7, 8)), Dancer(each(7, 25)))
+  with_tool(() => check_marks(recipe, each(false, true), one, other))
 }
