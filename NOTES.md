@@ -1,10 +1,7 @@
 # Notes
 
 ## Open questions about the spec
-- The ticket for `--rename` doesn't say what happens if two dancers would have the same name, as with
-  `Ben=Ada`. Such a sheet has no single answer, and its key can't be followed (rules 2 and 3), so it's
-  refused, even across the two sides. Is that right? Only the puzzle's own dancers count, so a term's
-  list with `Ben=Max` works up to 12 couples, and is refused at 13 unless it renames Max too.
+None.
 
 ## Rules that must always hold
 1. In the answer, every dancer has exactly one partner, and no two dancers would both leave theirs.
@@ -12,15 +9,16 @@
 3. Each reason in the key follows from the visible rankings and the earlier steps that it names.
 4. A hard puzzle never has two dancers who are each other's first choice, even behind a blank.
 5. The puzzle sheet doesn't give the answer away.
-6. The same options and seed make the same puzzle, in later versions too, so a lost key can be made
-   again.
+6. The same options and seed make the same puzzle or class, in later versions too, so a lost key can
+   be made again.
 7. The pictures show what the printed puzzle and key say, and all of it lies on the page.
 8. No two sheets in a class have the same answer.
 9. A sheet's marking entry, seed and key all belong to that sheet's puzzle.
 10. Splitting into pages loses, repeats and cuts nothing.
 11. Renaming changes only names: a seed gives the same lists, blanks, answer and steps.
 12. A renamed dancer has the new name everywhere.
-13. No two dancers in a puzzle have the same name.
+13. No two dancers in a puzzle have the same name, even on different sides.
+14. A puzzle is marked `renamed` exactly when one of its dancers has a new name.
 
 ## Other rules that a user would notice
 - Leaders' usual names begin with A to M, and followers' with N to Z. They're the same in every puzzle.
@@ -45,8 +43,10 @@
 - OLD is a usual name, spelled as on a sheet, and is given only once. It always means the dancer who
   usually has it, so two dancers can swap names. NEW is a capital and one to three small letters, A to Z.
 - An entry for a dancer who isn't in the puzzle has to follow those rules, and changes nothing.
-- A dancer keeps their side, row and place in every list. Printed columns, headings, the names of files
-  and a class's seeds are as they are with the usual names.
+- A dancer keeps their side, row and place in every list. Printed columns and a class's seeds are as
+  they are with the usual names.
+- The mark comes last in each heading that has the kind, level and size, so a marking list's has
+  `class of 30, renamed`. The list of names is never shown, since it has the old ones.
 - A value that can't be used is a wrong option. The message has `--rename`, and says what to correct.
 - In a picture, a new name or a line that has one is drawn with narrower letters of the same height, if
   it might not fit. A marking entry that has one line with the usual names keeps to one line.

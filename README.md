@@ -13,7 +13,7 @@ Build it with `stet build`, which writes tmp/main.
 
 `--out` also saves the sheet and its key as SVG, with names such as rankings-medium-6-seed42.svg and
 rankings-medium-6-seed42-key.svg. A puzzle has 4 to 13 couples, and the largest usually takes under a
-second. The line by the title has the options that make it again.
+second. The line by the title has the options that make it again, but for any `--rename`.
 
 Give each puzzle in a handout its own seed. A pairs sheet and a rankings sheet with the same level,
 size and seed usually have the same lists, and then each shows the other's answer.
@@ -65,7 +65,16 @@ that's printed or saved, and the puzzle stays the same. In a picture, a wide nam
 
 One list can serve for a whole term, since an entry for a dancer who isn't in the puzzle changes
 nothing. But no two dancers in a puzzle may have the same name, so `Ben=Ada` is refused unless Ada is
-renamed too. The line by the title doesn't have the list, so give it again when you make a lost key.
+renamed too.
+
+If a dancer in the puzzle has a new name, the line by the title ends with `renamed`. What's saved is then
+named like pairs-medium-5-seed42-renamed.svg, pairs-medium-5-seed42-renamed-key.svg and
+pairs-medium-5-seed42-class30-renamed. Saves with two different lists still replace each other.
+
+To make a lost key for such a sheet, give the list again. It's never shown, but you can work it out from
+the sheet, since each dancer keeps their row. Read each side's rows from the top down, beside the usual
+names above, and write `OLD=NEW` wherever they differ. If the leaders' rows are Ben, Ada, Cal, Dot and
+Eli, and the followers' are as usual, it's `--rename Ada=Ben,Ben=Ada`.
 
 ## What's proved, and what's only tested
 The proofs are about the puzzles, names and page breaks that the program works out. Reading the options,
@@ -100,6 +109,8 @@ These are proved of any class set that's made:
 
 These are proved of the names that are chosen for a puzzle, once the entries of `--rename` are read:
 - Each dancer gets the name that was asked for, or else their usual one, and no two get the same.
+- The puzzle counts as renamed exactly when one of its own dancers was given another name. That the
+  headings and the names of files then say so is only tested.
 - Well-formed entries are refused only if two dancers who are in the puzzle would have the same name.
 
 These are only tested:
@@ -119,8 +130,8 @@ These are only tested:
 - The saved pages have all that the single pictures have, with text of the same size, and their labels
   and page counts are right. No break cuts a table, a card or an entry, or parts it from its heading.
 - `--rename` is read rightly, and a value that can't be used is refused. What's printed then differs
-  only in the names, and a class has the same seeds. The pictures and pages have the new names in the
-  same places, and even the widest fit.
+  only in the names and the `renamed` mark, and a class has the same seeds. The pictures and pages have
+  the new names in the same places, and even the widest fit.
 - Each page prints on one side of Letter and of A4, and a sheet's printout has no seed. That's tested
   in Chromium, and in no other browser.
 

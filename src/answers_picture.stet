@@ -13,7 +13,7 @@ const entry_letters = 92
 const indent = 12
 
 pub fn drawing(first: Recipe, class: [Assignment], names: Names) -> Page {
-  var page = Page("{wording.caption(first)}, class of {class.size}", names)
+  var page = Page(wording.class_caption(first, class.size, names), names)
   page.heading("Answers")
   for index, assignment in class {
     if index > 0 { page.allow_break() }

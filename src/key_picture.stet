@@ -17,7 +17,7 @@ pub fn draw(recipe: Recipe, made: Puzzle, names: Names) -> Text {
 }
 
 pub fn drawing(recipe: Recipe, made: Puzzle, names: Names) -> Page {
-  var page = Page("Key · {wording.caption(recipe)}", names)
+  var page = Page("Key · {wording.caption(recipe, names)}", names)
   count = made.wishes().count()
   page.heading("The couples")
   charts.draw_couples(edit page, count, made.partners())

@@ -63,13 +63,15 @@ fn run_single(options: Options, recipe: Recipe, names: Names) {
   if options.key { io.write_stdout("\n{plain_text.key(made, names)}") }
 }
 
-// The files are named for the recipe, so that one puzzle never replaces another.
-fn stem_for(recipe: Recipe) -> Text {
-  "{recipe.kind.name}-{recipe.level.name}-{recipe.couples}-seed{recipe.seed}"
+// The files are named for the recipe, so that one puzzle never replaces another, and one with the
+// usual names never replaces one with new names.
+fn stem_for(recipe: Recipe, names: Names, details: Str = "") -> Text {
+  mark = if names.has_new_one() { "-renamed" } else { "" }
+  "{recipe.kind.name}-{recipe.level.name}-{recipe.couples}-seed{recipe.seed}{details}{mark}"
 }
 
 fn save_class(folder: Path, first: Recipe, class: [Assignment], names: Names) {
-  subfolder = "{stem_for(first)}-class{class.size}"
+  subfolder = stem_for(first, names, "-class{class.size}")
   io.make_folders("{folder}/{subfolder}")
   save_in(folder, subfolder, "sheets.html", class_files.sheets(class, names))
   save_in(folder, subfolder, "answers.html", class_files.answers(first, class, names))
@@ -82,7 +84,7 @@ fn save_in(folder: Path, subfolder: Str, name: Str, web_page: Str) {
 }
 
 fn save_pictures(folder: Path, recipe: Recipe, made: Puzzle, names: Names) {
-  stem = stem_for(recipe)
+  stem = stem_for(recipe, names)
   io.make_folders(folder)
   save(folder, "{stem}.svg", sheet_picture.draw(recipe, made.sheet(), names))
   save(folder, "{stem}-key.svg", key_picture.draw(recipe, made, names))

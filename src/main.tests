@@ -37,12 +37,17 @@ test "the printed puzzle and key are right for every kind, level and size" with 
   with_tool(() => check_printed(recipe))
 }
 
+// What's added to the names of the files, going by the printed heading.
+fn mark_for(printed: Str) -> Text {
+  if printed.lines()[0].ends_with(", renamed)") { "-renamed" } else { "" }
+}
+
 // What one run prints, and how the pictures that it saves look in one typeface.
 type Handout { printed: Text, sheet: Picture, key: Picture }
 
 fn handout_for(recipe: Recipe, typeface: Typeface, more_options: Str = "") -> Handout {
   printed = run_command("{options_for(recipe)} --key --out class {more_options}").stdout
-  stem = "class/{recipe.kind.name}-{recipe.level.name}-{recipe.couples}-seed{recipe.seed}"
+  stem = "class/{recipe.kind.name}-{recipe.level.name}-{recipe.couples}-seed{recipe.seed}{mark_for(printed)}"
   Handout {
     printed,
     sheet: viewer.look_at(read_file("{stem}.svg") else panic("the sheet isn't saved"), typeface),
@@ -319,14 +324,14 @@ test "a class that can't be made is refused, and nothing is printed or saved" wi
   })
 }
 
-fn saved_for_class(first: Recipe, size: Int, name: Str) -> Text {
+fn saved_for_class(first: Recipe, size: Int, printed: Str, name: Str) -> Text {
   stem = "{first.kind.name}-{first.level.name}-{first.couples}-seed{first.seed}"
-  read_file("sets/{stem}-class{size}/{name}") else panic("{name} isn't saved")
+  read_file("sets/{stem}-class{size}{mark_for(printed)}/{name}") else panic("{name} isn't saved")
 }
 
 // Returns how many pages the marking list takes.
 fn check_marking_list(first: Recipe, size: Int, printed: Str, typeface: Typeface) -> Int {
-  var pile = viewer.look_at_pages(saved_for_class(first, size, "answers.html"), typeface)
+  var pile = viewer.look_at_pages(saved_for_class(first, size, printed, "answers.html"), typeface)
   pages = viewer.take_pages(edit pile, "Answers")
   expect pile.is_empty()
   proofreader.check_marking_pages(pages, printed)
@@ -338,21 +343,17 @@ fn check_saved_class(first: Recipe, size: Int, typeface: Typeface, entries: Str 
   renaming = if entries.is_empty() { "" } else { "--rename {entries}" }
   printed = run_command("{options_for(first)} --class {size} --key --out sets {renaming}").stdout
   _ = check_marking_list(first, size, printed, typeface)
-  var sheets = viewer.look_at_pages(saved_for_class(first, size, "sheets.html"), typeface)
-  var keys = viewer.look_at_pages(saved_for_class(first, size, "keys.html"), typeface)
+  var sheets = viewer.look_at_pages(saved_for_class(first, size, printed, "sheets.html"), typeface)
+  var keys = viewer.look_at_pages(saved_for_class(first, size, printed, "keys.html"), typeface)
   for index, single in one_at_a_time(first, size) {
     alone = handout_for(Recipe { ..first, seed: single.seed }, typeface, renaming)
+    text = single.printed.replace(single.printed.lines()[0], alone.printed.lines()[0])
     sheet = viewer.take_pages(edit sheets, "Sheet {index + 1}")
       .map(page => with_usual_names(page, entries))
-    proofreader.check_sheet_pages(
-      sheet,
-      index + 1,
-      with_usual_names(alone.sheet, entries),
-      single.printed,
-    )
+    proofreader.check_sheet_pages(sheet, index + 1, with_usual_names(alone.sheet, entries), text)
     key = viewer.take_pages(edit keys, "Sheet {index + 1}")
       .map(page => with_usual_names(page, entries))
-    proofreader.check_key_pages(key, with_usual_names(alone.key, entries), single.printed)
+    proofreader.check_key_pages(key, with_usual_names(alone.key, entries), text)
   }
 
   expect sheets.is_empty() and keys.is_empty()
@@ -404,8 +405,8 @@ test "the sheets' file doesn't have a seed" with scenarios {
       seed: 987650,
     }
 
-    _ = run_command("{options_for(first)} --class 3 --key --out sets")
-    sheets = saved_for_class(first, 3, "sheets.html")
+    printed = run_command("{options_for(first)} --class 3 --key --out sets").stdout
+    sheets = saved_for_class(first, 3, printed, "sheets.html")
     expect not sheets.contains("98765") and not sheets.lower_ascii().contains("seed")
   })
 }
@@ -439,9 +440,15 @@ fn reworded(text: Str, changes: Map<Text, Text>) -> Text {
   runs.map(run => changes.get(run) else run).join("")
 }
 
-// The same, but a table's row keeps the columns that it has with any names.
+// The same, but a table's row keeps the columns that it has with any names, and the headings say
+// so if a name has changed.
 fn renamed_by_hand(printed: Str, entries: Str) -> Text {
-  lines = reworded(printed, changes_in(entries)).split('\n').map(line => {
+  changed = reworded(printed, changes_in(entries))
+  lines = changed.split('\n').map(line => {
+    if line.starts_with("Partners Who") and changed != printed {
+      return line.replace(")", ", renamed)")
+    }
+
     if not line.starts_with("  ") { return Text(line) }
     words = line.words().list()
     ("  {words[0].pad_end(9)}" + words[1..].map(word => word.pad_end(5)).join("")).trim_end()
@@ -456,7 +463,7 @@ fn check_renamed_text(options: Str, entries: Str) {
     == CommandResult { stdout: renamed_by_hand(before.stdout, entries), stderr: before.stderr }
 }
 
-test "a renamed dancer has the new name in the same places, and nothing else changes"
+test "a renamed dancer has the new name in the same places, and only the headings also change"
     with scenarios {
   (options, entries, sample) = each(
     (
@@ -473,6 +480,16 @@ test "a renamed dancer has the new name in the same places, and nothing else cha
       "--kind pairs --level easy --couples 4 --seed 7 --class 2 --key",
       "Ned=Jo,Max=Theo",
       "Sheet 2 (seed 8): Ada & Pia, Ben & Jo, Cal & Ola, Dot & Quin\n",
+    ),
+    (
+      "--kind rankings --couples 4 --seed 42 --class 2 --key",
+      "Ola=Lila",
+      "Partners Who Will Stay (rankings, medium, 4 couples, sheet 2, renamed)\n",
+    ),
+    (
+      "--seed 42",
+      "Max=Theo,Ben=Ben",
+      "Partners Who Will Stay (pairs, medium, 5 couples, seed 42)\n",
     ),
     (
       "--kind rankings --level hard --couples 5 --seed 3 --class 1 --key",
@@ -522,7 +539,8 @@ fn random_entries(seed: Int) -> Text {
   entries.join(",")
 }
 
-test "any list of new names changes only the names" (recipe: Recipe, seed: Int) with scenarios {
+test "any list of new names changes only the names and headings" (recipe: Recipe, seed: Int)
+    with scenarios {
   set_time_limit(120s)
   with_tool(() => {
     for more in ["", "--class 2"] {

@@ -19,6 +19,9 @@ pub const usual = Names { by_dancer: usual_names }
 
 pub fn Names.of(self, dancer: Dancer) -> Text { @by_dancer[dancer] }
 
+// Whether any dancer has a name other than their usual one.
+pub fn Names.has_new_one(self) -> Bool { @by_dancer != usual_names[..@by_dancer.size] }
+
 // Whether the text has the name of a dancer who usually has another.
 pub fn Names.has_new_one_in(self, text: Str) -> Bool {
   everyone(@by_dancer.size)
@@ -81,6 +84,13 @@ pub fn renamed(new_names: NewNames, count: Int) -> Names {
   claim if succeeds {
     result.by_dancer.size == count
       and every dancer in 0..count { result.of(dancer) == wanted_name(new_names, dancer) }
+  }
+
+  // It counts as renamed exactly when a dancer who is at this dance was given another name.
+  claim if succeeds {
+    result.has_new_one() == any dancer in 0..count {
+      new_names.has(dancer) and new_names[dancer] != usual_names[dancer]
+    }
   }
 
   // It's refused only if two dancers who are at this dance would have the same name.

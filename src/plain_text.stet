@@ -10,13 +10,13 @@ import ./wording
 const line_width = 80
 
 pub fn sheet(recipe: Recipe, given: Sheet, names: Names) -> Text {
-  "{wording.title} ({wording.caption(recipe)})\n\n{question(recipe.kind, given, names)}"
+  "{wording.title} ({wording.caption(recipe, names)})\n\n{question(recipe.kind, given, names)}"
 }
 
 pub fn class_sheets(class: [Assignment], names: Names) -> Text {
   sheets = class.map(assignment => {
     Assignment { number, recipe, made } = assignment
-    heading = "{wording.title} ({wording.numbered_caption(recipe, number)})"
+    heading = "{wording.title} ({wording.numbered_caption(recipe, number, names)})"
     "{heading}\nName: {"_".repeat(20)}\n\n{question(recipe.kind, made.sheet(), names)}"
   })
 

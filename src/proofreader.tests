@@ -153,7 +153,8 @@ fn looks_of(picture: Picture) -> List<Text> {
 // line for a name. `text` is what the sheet's own seed prints.
 pub fn check_sheet_pages(pages: [Picture], number: Int, single: Picture, text: Str) {
   printed = Printed(text)
-  caption = "{printed.caption.cut_text("seed").0}sheet {number}"
+  seed = between("{printed.caption},", "seed ", ",")
+  caption = printed.caption.replace("seed {seed}", "sheet {number}")
   expect pages.size <= if printed.rows.size <= 12 { 1 } else { 2 }
   expect pages[0].lists().size == printed.rows.size
 

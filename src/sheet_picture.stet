@@ -7,14 +7,14 @@ import ./puzzle { Kind, Recipe, Sheet }
 import ./wording
 
 pub fn draw(recipe: Recipe, given: Sheet, names: Names) -> Text {
-  var page = Page(wording.caption(recipe), names)
+  var page = Page(wording.caption(recipe, names), names)
   draw_question(edit page, recipe.kind, given, lists_bottom: none)
   page.svg()
 }
 
 // A sheet for a class. Both sides' lists fit on its first side of paper.
 pub fn numbered(recipe: Recipe, number: Int, given: Sheet, names: Names) -> Page {
-  var page = Page(wording.numbered_caption(recipe, number), names)
+  var page = Page(wording.numbered_caption(recipe, number, names), names)
   page.name_line()
   draw_question(edit page, recipe.kind, given, lists_bottom: paper.bottom)
   page

@@ -23,14 +23,24 @@ pub table legend(kind: Kind) -> Str {
 // One step of a key: what it strikes out, and why.
 pub data Explanation { verdict: Text, reason: Text }
 
-// This has all that's needed to make the puzzle again.
-pub fn caption(recipe: Recipe) -> Text { "{sort_of(recipe)}, seed {recipe.seed}" }
+// This has all that's needed to make the puzzle again, but for any new names.
+pub fn caption(recipe: Recipe, names: Names) -> Text {
+  caption_with(recipe, "seed {recipe.seed}", names)
+}
 
 // A sheet in a class has no seed, since a student could make the key from it.
-pub fn numbered_caption(recipe: Recipe, number: Int) -> Text { "{sort_of(recipe)}, sheet {number}" }
+pub fn numbered_caption(recipe: Recipe, number: Int, names: Names) -> Text {
+  caption_with(recipe, "sheet {number}", names)
+}
 
-fn sort_of(recipe: Recipe) -> Text {
-  "{recipe.kind.name}, {recipe.level.name}, {recipe.couples} couples"
+pub fn class_caption(first: Recipe, size: Int, names: Names) -> Text {
+  caption_with(first, "seed {first.seed}, class of {size}", names)
+}
+
+// It says that there are new names, but not which, since that would show the old ones.
+fn caption_with(recipe: Recipe, details: Str, names: Names) -> Text {
+  mark = if names.has_new_one() { ", renamed" } else { "" }
+  "{recipe.kind.name}, {recipe.level.name}, {recipe.couples} couples, {details}{mark}"
 }
 
 // A place in a list, counted from 0. No list is long enough to need "21st".

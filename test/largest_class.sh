@@ -2,13 +2,13 @@
 # Makes the largest classes with the built program, and those with the fewest answers to choose from.
 set -eu
 
-# The arguments are the kind, the level, the number of couples, the number of sheets and any more
-# options.
+# The arguments are the kind, the level, the number of couples, the number of sheets and any
+# --rename option.
 check_class() {
   "$PROGRAM" --kind "$1" --level "$2" --couples "$3" --class "$4" --seed 1 --key --out sets ${5-} > printed
   test "$(grep -c '^Name: ' printed)" = "$4"
   test "$(sed -n 's/^Sheet [0-9]* (seed [0-9]*): //p' printed | sort -u | wc -l)" -eq "$4"
-  folder="sets/$1-$2-$3-seed1-class$4"
+  folder="sets/$1-$2-$3-seed1-class$4${5+-renamed}"
   test "$(grep -c '>Sheet [0-9]*, page 1 of [12]<' "$folder/sheets.html")" = "$4"
   test "$(grep -c '>Sheet [0-9]* (seed ' "$folder/answers.html")" = "$4"
   test "$(grep -c '>Sheet [0-9]*, page 1 of ' "$folder/keys.html")" = "$4"
