@@ -742,3 +742,17 @@ test "a puzzle is marked as renamed for its first and last dancers, and not for 
   (one, other) = (Dancer(each(0, 7, 8)), Dancer(each(7, 25)))
   with_tool(() => check_marks(recipe, each(false, true), one, other))
 }
+
+test "a disk that fills up at a class's keys leaves its sheets as they were" with scenarios {
+  with_tool(() => {
+    options = "--class 2 --level hard --seed 5 --out c"
+    _ = run_command("{options} --rename Ben=Bo")
+    sheets = "c/pairs-hard-5-seed5-class2-renamed/sheets.html"
+    before = read_file(sheets) else panic("the sheets aren't saved")
+    scenarios.main_host().edit_disk(disk => { disk.free_bytes = 2 * before.size })
+    failure = run_command("{options} --rename Ben=Jo")
+    expect failure.exit_code == 1 and failure.stderr.contains("the disk is full")
+    expect not failure.stderr.contains("Saved")
+    expect read_file(sheets) == before
+  })
+}
