@@ -1,5 +1,8 @@
 // These tests run the real main on a simulated machine, and trust nothing but what it prints.
+import file_details
 import random
+import system
+import tasks
 import server/scenarios { CommandResult, read_file, run_command, write_file }
 import ./dancers { Dancer }
 import ./proofreader
@@ -754,5 +757,122 @@ test "a disk that fills up at a class's keys leaves its sheets as they were" wit
     expect failure.exit_code == 1 and failure.stderr.contains("the disk is full")
     expect not failure.stderr.contains("Saved")
     expect read_file(sheets) == before
+  })
+}
+
+// A puzzle or a class that's saved with one new name after another.
+type Saves { options: Text, paths: List<Text> }
+
+fn Saves.new(is_class: Bool) -> Saves {
+  options = "--kind rankings --level easy --couples 4 --seed 1 --out w"
+  stem = "rankings-easy-4-seed1"
+  if not is_class {
+    return Saves { options, paths: ["{stem}-renamed.svg", "{stem}-renamed-key.svg"] }
+  }
+
+  paths = ["sheets", "answers", "keys"].map(name => "{stem}-class1-renamed/{name}.html")
+  Saves { options: "{options} --class 1", paths }
+}
+
+// Each of the files names Cal.
+fn Saves.run(self, name: Str) -> CommandResult { run_command("{@options} --rename Cal={name}") }
+
+fn Saves.files(self) -> List<Text?> { @paths.map(path => read_file("w/{path}")) }
+
+// Saves with this name, and returns the files. Nothing else may be left on the disk.
+fn Saves.finished(self, name: Str) -> List<Text?> {
+  expect @run(name).exit_code == 0 and not @files().has(none)
+  expect count_of_files() == @paths.size
+  @files()
+}
+
+fn count_of_files() -> Int { scenarios.main_host().edit_disk(disk => disk.files.size) }
+
+// Says which of the runs wrote each file.
+fn Saves.writers(self, runs: [(Text, List<Text?>)]) -> List<Text> {
+  files = @files()
+  List.filled_by(files.size, index => {
+    if files[index] is none { return "missing" }
+    runs.first_where(run => run.1[index] == files[index])?.0 else panic("a file is damaged")
+  })
+}
+
+test "however a save ends, its files come from one run, and those that it lists are in place"
+    with scenarios {
+  set_time_limit(120s)
+  saves = Saves(each(false, true))
+  with_tool(() => {
+    runs: List<(Text, List<Text?>)> = [("new", saves.finished("Jo")), ("old", saves.finished("Bo"))]
+    ended = simulate(() => saves.run("Jo"))
+    writers = saves.writers(runs)
+    expect not (writers.has("old") and writers.has("new"))
+    for index, path in saves.paths {
+      if ended.exit_code == 0 or ended.stderr.contains("Saved {path}\n") {
+        expect writers[index] == "new"
+      }
+    }
+
+    expect saves.finished("Jo") == runs[0].1
+  })
+}
+
+test "a save that runs out of room anywhere leaves the disk as it was" with scenarios {
+  set_time_limit(120s)
+  saves = Saves(each(false, true))
+  with_tool(() => {
+    before = saves.finished("Bo")
+    sizes = before.map(file => file?.size else panic("it isn't saved"))
+    for index, size in sizes {
+      for part in [0, size / 2, size - 1] {
+        room = sizes[..index].sum() + part
+        scenarios.main_host().edit_disk(disk => { disk.free_bytes = room })
+        failure = saves.run("Jo")
+        expect failure.exit_code == 1 and failure.stdout == ""
+        expect failure.stderr.contains("the disk is full") and not failure.stderr.contains("Saved")
+        expect saves.files() == before and count_of_files() == before.size
+      }
+    }
+  })
+}
+
+test "runs that save at the same time all succeed, and leave one run's files" with scenarios {
+  set_time_limit(120s)
+  saves = Saves(each(false, true))
+  with_tool(() => {
+    names: List<Text> = ["Bo", "Jo", "Al"]
+    runs = names.map(name => (copy name, saves.finished(name)))
+    ended = simulate(only: [], () => tasks.map(names, name => saves.run(name)))
+    expect ended.all(result => result.exit_code == 0)
+    writers = saves.writers(runs)
+    expect names.any(name => writers.all(writer => writer == name))
+  })
+}
+
+type Obstacle = folder | link | read_only_file
+
+test "a file that can't be replaced is reported, and the others stay as they were" with scenarios {
+  (saves, obstacle) = (Saves(each(false, true)), each(Obstacle.all))
+  with_tool(() => {
+    _ = saves.finished("Bo")
+    last = "w/{saves.paths[saves.paths.size - 1]}"
+    scenarios.main_host()
+      .run_function(
+        () => {
+          path = system.any_path(last)
+          if obstacle != :read_only_file { io.remove(path) }
+          match obstacle {
+            :folder => io.make_folders(path)
+            :link => file_details.make_symlink("elsewhere", path)
+            :read_only_file => file_details.chmod(path, 0o444)
+          }
+        } catch e {
+          panic("{e}")
+        }
+      )
+
+    (before, count) = (saves.files(), count_of_files())
+    failure = saves.run("Jo")
+    expect failure.exit_code == 1 and failure.stderr.contains(last)
+    expect saves.files() == before and count_of_files() == count
   })
 }
