@@ -19,6 +19,7 @@ None.
 12. A renamed dancer has the new name everywhere.
 13. No two dancers in a puzzle have the same name, even on different sides.
 14. A puzzle is marked `renamed` exactly when one of its dancers has a new name.
+15. However a save ends, a puzzle's or class's files all come from one run.
 
 ## Other rules that a user would notice
 - Leaders' usual names begin with A to M, and followers' with N to Z. They're the same in every puzzle.
@@ -34,7 +35,12 @@ None.
   would then leave their partners.
 - A single puzzle's pictures are 800 wide and as tall as they need to be, and aren't split into pages.
 - `--out` makes its folder if need be, always saves the key, and replaces files of the same name. It
-  lists what it saved on standard error.
+  lists each on standard error once it's in place.
+- A save writes all its files under hidden names that end in `.draft`, so it needs room for the old and
+  the new together. A stopped run may leave those, and the next save of the same files removes them.
+- A disk error after all the files are written, while they're put in place, may leave some missing.
+- Runs that save in one folder take turns by locking it, so a folder that can't be read or locked is
+  refused. So is a link, a folder or a read-only file that has a saved file's name.
 - It exits with 2 for a wrong option, and with 1 if it can't save or print.
 
 ### Other names

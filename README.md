@@ -15,6 +15,9 @@ Build it with `stet build`, which writes tmp/main.
 rankings-medium-6-seed42-key.svg. A puzzle has 4 to 13 couples, and the largest usually takes under a
 second. The line by the title has the options that make it again, but for any `--rename`.
 
+A save that fails while writing, as on a full disk, leaves the earlier files as they were. One that's
+stopped may leave some missing, but never old and new together. That goes for a class set too.
+
 Give each puzzle in a handout its own seed. A pairs sheet and a rankings sheet with the same level,
 size and seed usually have the same lists, and then each shows the other's answer.
 
@@ -77,9 +80,9 @@ names above, and write `OLD=NEW` wherever they differ. If the leaders' rows are 
 Eli, and the followers' are as usual, it's `--rename Ada=Ben,Ben=Ada`.
 
 ## What's proved, and what's only tested
-The proofs are about the puzzles, names and page breaks that the program works out. Reading the options,
-and turning the results into words, pictures and pages, are only tested. So is that a puzzle or a class
-set can always be found.
+The proofs are about the puzzles, names and page breaks that the program works out, and the order in
+which it replaces files. Reading the options, and turning the results into words, pictures and pages,
+are only tested. So is that a puzzle or a class set can always be found.
 
 These are proved of any puzzle that's made, for every seed and size:
 - The sheet has exactly one answer, and it's the key's. In that answer every dancer has exactly one
@@ -113,7 +116,12 @@ These are proved of the names that are chosen for a puzzle, once the entries of 
   headings and the names of files then say so is only tested.
 - Well-formed entries are refused only if two dancers who are in the puzzle would have the same name.
 
+This is proved of a save: no old file is removed until all the new ones are written, and no new one is
+put in place until all the old ones are gone.
+
 These are only tested:
+- A kill, a power cut, a disk error or other runs at the same time never leave files from two runs, and
+  a file that's listed is in place. A full disk leaves the earlier files. That's on a simulated disk.
 - The words match the data. For every kind, level and size, a test reads the printed puzzle back,
   solves it for itself, and checks each sentence of the key, and that every blank gets filled in.
 - The pictures match the words. For the same range, a test reads the saved SVG by where its marks are:
@@ -142,7 +150,7 @@ main claims. wording.stet has the sentences, for plain_text.stet and the picture
 names from naming.stet, which also reads `--rename`.
 
 class_set.stet chooses a class's puzzles, and class_files.stet makes its three web pages. A drawing
-says where a page may break, and paper.stet splits it there.
+says where a page may break, and paper.stet splits it there. saving.stet is the only way to the disk.
 
 Three helpers in src/ check the output from outside: reader.tests reads the printed text, viewer.tests
 sees a picture, and proofreader.tests compares the two.

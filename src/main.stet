@@ -8,7 +8,11 @@ import ./key_picture
 import ./naming { Names }
 import ./plain_text
 import ./puzzle { Kind, Puzzle, Recipe }
+import ./saving { File, save_together }
 import ./sheet_picture
+
+// Saving files one at a time could leave a new sheet beside an old key.
+claim never uses files except [save_together]
 
 // Makes a puzzle about stable pairing that has exactly one answer.
 data Options {
@@ -72,27 +76,21 @@ fn stem_for(recipe: Recipe, names: Names, details: Str = "") -> Text {
 
 fn save_class(folder: Path, first: Recipe, class: [Assignment], names: Names) {
   subfolder = stem_for(first, names, "-class{class.size}")
-  io.make_folders("{folder}/{subfolder}")
-  save_in(folder, subfolder, "sheets.html", class_files.sheets(class, names))
-  save_in(folder, subfolder, "answers.html", class_files.answers(first, class, names))
-  save_in(folder, subfolder, "keys.html", class_files.keys(class, names))
-}
-
-fn save_in(folder: Path, subfolder: Str, name: Str, web_page: Str) {
-  io.save("{folder}/{subfolder}/{name}", web_page)
-  io.print_error("Saved {subfolder}/{name}")
+  files = [
+    File { name: "sheets.html", contents: class_files.sheets(class, names) },
+    File { name: "answers.html", contents: class_files.answers(first, class, names) },
+    File { name: "keys.html", contents: class_files.keys(class, names) },
+  ]
+  save_together("{folder}/{subfolder}", files, name => io.print_error("Saved {subfolder}/{name}"))
 }
 
 fn save_pictures(folder: Path, recipe: Recipe, made: Puzzle, names: Names) {
   stem = stem_for(recipe, names)
-  io.make_folders(folder)
-  save(folder, "{stem}.svg", sheet_picture.draw(recipe, made.sheet(), names))
-  save(folder, "{stem}-key.svg", key_picture.draw(recipe, made, names))
-}
-
-fn save(folder: Path, name: Str, picture: Str) {
-  io.save("{folder}/{name}", picture)
-  io.print_error("Saved {name}")
+  files = [
+    File { name: "{stem}.svg", contents: sheet_picture.draw(recipe, made.sheet(), names) },
+    File { name: "{stem}-key.svg", contents: key_picture.draw(recipe, made, names) },
+  ]
+  save_together(folder, files, name => io.print_error("Saved {name}"))
 }
 
 // After a space, the rest of `--rename`'s value arrives as an operand.

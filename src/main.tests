@@ -806,6 +806,10 @@ test "however a save ends, its files come from one run, and those that it lists 
     ended = simulate(() => saves.run("Jo"))
     writers = saves.writers(runs)
     expect not (writers.has("old") and writers.has("new"))
+    if ended.exit_code != 0 and scenarios.current_failure() is some(:disk_full) {
+      expect ended.exit_code == 1 and writers.all(writer => writer == "old")
+    }
+
     for index, path in saves.paths {
       if ended.exit_code == 0 or ended.stderr.contains("Saved {path}\n") {
         expect writers[index] == "new"
@@ -828,7 +832,8 @@ test "a save that runs out of room anywhere leaves the disk as it was" with scen
         scenarios.main_host().edit_disk(disk => { disk.free_bytes = room })
         failure = saves.run("Jo")
         expect failure.exit_code == 1 and failure.stdout == ""
-        expect failure.stderr.contains("the disk is full") and not failure.stderr.contains("Saved")
+        expect failure.stderr.contains("{saves.paths[index]}\": the disk is full")
+        expect not failure.stderr.contains("Saved")
         expect saves.files() == before and count_of_files() == before.size
       }
     }
