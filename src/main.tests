@@ -881,3 +881,16 @@ test "a file that can't be replaced is reported, and the others stay as they wer
     expect saves.files() == before and count_of_files() == count
   })
 }
+
+test "two rankings sheets with the same names in their blanks are reported" with scenarios {
+  (options, stderr) = each(
+    ("--class 30 --seed 29000", "First seed 29000\nSheets 5 and 18"),
+    ("--class 18 --seed 29000 --key", "First seed 29000\nSheets 5 and 18"),
+    ("--class 2 --seed 27846 --rename Ben=Bo", "First seed 27846\nSheets 1 and 2"),
+  )
+
+  with_tool(() => {
+    ran = run_command("--kind rankings --level easy --couples 4 {options}")
+    expect ran.exit_code == 0 and ran.stderr == "{stderr} have the same names in their blanks\n"
+  })
+}
