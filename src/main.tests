@@ -177,16 +177,33 @@ fn one_at_a_time(first: Recipe, size: Int) -> List<Single> {
   singles
 }
 
+// The line for each sheet whose blanks could be copied from an earlier one's, from the top down.
+fn copying_warnings(singles: [Single]) -> Text {
+  var warnings = "", first_with = Map<List<Text>, Int>()
+  for index, single in singles {
+    if not single.printed.contains("___") { continue }
+    words = reader.answer_to_mark(single.printed).replace(",", "").replace(";", "").words().list()
+    names = words.filter(word => not word.ends_with(":")).map(word => Text(word))
+    first = first_with.get_or_insert(names, index + 1)
+    if first <= index {
+      warnings.add("Sheets {first} and {index + 1} have the same names in their blanks\n")
+    }
+  }
+
+  warnings
+}
+
 fn check_printed_class(first: Recipe, size: Int) {
+  singles = one_at_a_time(first, size)
   var sheets = List<Text>(), entries = ""
-  for index, single in one_at_a_time(first, size) {
+  for index, single in singles {
     heading = "sheet {index + 1})\nName: ____________________"
     sheets.push(single.printed.cut_text("\nKey\n").0.replace("seed {single.seed})", heading))
     answer = reader.answer_to_mark(single.printed)
     entries.add("Sheet {index + 1} (seed {single.seed}): {answer}\n")
   }
 
-  (stdout, stderr) = (sheets.join("\n"), "First seed {first.seed}\n")
+  (stdout, stderr) = (sheets.join("\n"), "First seed {first.seed}\n{copying_warnings(singles)}")
   expect run_command("{options_for(first)} --class {size}") == CommandResult { stdout, stderr }
   expect run_command("{options_for(first)} --class {size} --key")
     == CommandResult { stdout: "{stdout}\nAnswers\n\n{entries}", stderr }
@@ -892,5 +909,23 @@ test "two rankings sheets with the same names in their blanks are reported" with
   with_tool(() => {
     ran = run_command("--kind rankings --level easy --couples 4 {options}")
     expect ran.exit_code == 0 and ran.stderr == "{stderr} have the same names in their blanks\n"
+  })
+}
+
+// Most classes of this size and level have some.
+test "a large class is warned of just the sheets whose blanks could be copied" (seed: Int)
+    with scenarios {
+  set_time_limit(120s)
+  first = Recipe { kind: :rankings, level: :easy, couples: 4, seed }
+  with_tool(() => check_printed_class(first, 100))
+}
+
+test "a warning names the first such sheet, and comes in the later one's order, before the saves"
+    with scenarios {
+  (seed, sheets) = each((562535, ["1 and 9", "1 and 10"]), (457730, ["4 and 5", "1 and 6"]))
+  warnings = sheets.map(both => "Sheets {both} have the same names in their blanks\n").join("")
+  with_tool(() => {
+    ran = run_command("--kind rankings --level easy --couples 4 --class 10 --seed {seed} --out w")
+    expect ran.exit_code == 0 and ran.stderr.starts_with("First seed {seed}\n{warnings}Saved ")
   })
 }
