@@ -64,6 +64,9 @@ None.
   has its answer, as the marking list writes it. After the largest seed comes 0.
 - The sheets are printed in order, with an empty line between them. Each has `sheet 3` in place of
   `seed 42`, and then `Name: ` and 20 underscores. Standard error has `First seed 42`.
+- Rankings sheets with the same names in their blanks stay in the class. The blanks are read in the
+  marking list's order. Standard error has a line for each sheet that repeats an earlier one, with the
+  first such sheet. The lines are in the later sheets' order, after `First seed` and before any `Saved`.
 - `--key` adds the marking list in place of the reasons: `Answers`, and a line for each sheet with its
   number, seed and couples. For rankings it has each list with blanks, in the sheet's order, with the
   missing names from left to right.

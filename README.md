@@ -45,6 +45,10 @@ A class has 1 to 100 sheets, or at most 24 for pairs at 4 couples. To put one pu
 as `First seed 42`, and `--seed 42` makes that set again. A set uses the seeds from there upward, so
 give two sets seeds that are far apart, or they'll share puzzles.
 
+Two small rankings sheets can have the same names in their blanks, from the top down, though in
+different dancers' rows. Standard error then has a line such as `Sheets 5 and 18 have the same names in
+their blanks`. Keep those two apart, since one could be copied from the other.
+
 The folder's name has the first seed, so keep it from the students. The pages keep Chromium from
 printing the file's address. If another browser's preview shows it, turn off headers and footers.
 
@@ -135,6 +139,7 @@ These are only tested:
   the checks on every run pass.
 - A class takes its seeds in turn, skips only repeated answers, and finds enough different ones. Each
   printed sheet and marking entry, and each saved sheet and key, matches a run for its seed alone.
+- A class is warned of just the sheets that have the same names in their blanks as an earlier one.
 - The saved pages have all that the single pictures have, with text of the same size, and their labels
   and page counts are right. No break cuts a table, a card or an entry, or parts it from its heading.
 - `--rename` is read rightly, and a value that can't be used is refused. What's printed then differs

@@ -1,4 +1,5 @@
 // Chooses the puzzles for a class, so that no two students have the same answer.
+import ./dancers { Dancer }
 import ./naming { Names, usual }
 import ./puzzle { Puzzle, Recipe }
 import ./wishes { stable }
@@ -57,6 +58,21 @@ pub proof fn copying_never_works(mine: Puzzle, theirs: Puzzle) {
   claim if wording.answer(mine, usual) != wording.answer(theirs, usual) {
     not stable(mine.wishes(), theirs.partners())
   }
+}
+
+// Rankings sheets with different answers can still have the same names in their blanks, from the
+// top down. For each that repeats an earlier one, this gives the first such sheet's number, and
+// its own.
+pub fn lookalikes(class: [Assignment]) -> List<(Int, Int)> {
+  var first_with = Map<List<Dancer>, Int>(), found = List<(Int, Int)>()
+  for sheet in class {
+    :rankings(solution) = sheet.made else continue
+    in_blanks = solution.missing().flat_map(((_, missing)) => missing)
+    first = first_with.get_or_insert(in_blanks, sheet.number)
+    if first != sheet.number { found.push((first, sheet.number)) }
+  }
+
+  found
 }
 
 fn next_seed(seed: Int) -> Int {

@@ -55,6 +55,10 @@ fn run(options: Options, names: Names) {
 fn run_class(options: Options, first: Recipe, size: ClassSize, names: Names) {
   class = class_set.make(first, size)
   io.print_error("First seed {first.seed}")
+  for (earlier, later) in class_set.lookalikes(class) {
+    io.print_error("Sheets {earlier} and {later} have the same names in their blanks")
+  }
+
   if options.out is some(folder) { save_class(folder.path(), first, class, names) }
   io.write_stdout(plain_text.class_sheets(class, names))
   if options.key { io.write_stdout("\n{plain_text.marking_list(class, names)}") }

@@ -1,6 +1,6 @@
 // Solves a puzzle that gives the couples and blanks out some rankings. It's handed only the clues,
 // so its reasons can't lean on a hidden ranking.
-import ./dancers { Dancer, max_dancers }
+import ./dancers { Dancer, Side, max_dancers }
 import ./wishes { Arrangement, WishList, Wishes, is_complete, ranks_above, stable, would_elope }
 
 // A wish list as it's printed. A blank is none.
@@ -52,6 +52,16 @@ pub type Solution {
   claim every step in @steps { obeys(@answer, step) }
   // What each step writes in the blanks is in the answer.
   claim every step in @steps { has_outcome(@answer, step) }
+
+// The owner of each list that has blanks, and the dancers who go in them, from left to right. The
+// leaders come first, as on the sheet.
+pub fn Solution.missing(self) -> List<(Dancer, List<Dancer>)> {
+  rows = @clues.rows
+  owners = Side.all.flat_map(side => side.members(rows.size))
+  owners
+    .filter(owner => rows[owner].has(none))
+    .map(owner => (owner, @answer.lists[owner].filter(dancer => not rows[owner].has(dancer))))
+}
 
 pub spec fn fits(list: [Dancer], row: [Dancer?]) -> Bool {
   list.size == row.size

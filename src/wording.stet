@@ -69,12 +69,9 @@ pub fn answer(made: Puzzle, names: Names) -> Text {
   }
 }
 
-// Gives "Ben: Quin, Ned" for each list that has blanks, with the leaders first, as on the sheet.
+// Gives "Ben: Quin, Ned" for each list that has blanks.
 fn filled_blanks(solution: rankings.Solution, names: Names) -> List<Text> {
-  rows = solution.clues.rows
-  owners = Side.all.flat_map(side => side.members(rows.size))
-  owners.filter(owner => rows[owner].has(none)).map(owner => {
-    missing = solution.answer.lists[owner].filter(dancer => not rows[owner].has(dancer))
+  solution.missing().map(((owner, missing)) => {
     "{names.of(owner)}: {missing.map(dancer => names.of(dancer)).join(", ")}"
   })
 }
