@@ -929,3 +929,16 @@ test "a warning names the first such sheet, and comes in the later one's order, 
     expect ran.exit_code == 0 and ran.stderr.starts_with("First seed {seed}\n{warnings}Saved ")
   })
 }
+
+test "a step number in Ada's row is clear of the name below it" with scenarios {
+  (couples, renaming, number, name) =
+    each((Couples(13), "", "140", "Ned"), (Couples(6), "--rename Ola=Emma", "20", "Emma"))
+
+  with_tool(() => {
+    recipe = Recipe { kind: :pairs, level: :hard, couples, seed: 1 }
+    marks = handout_for(recipe, each(Typeface.all), renaming).key.marks
+    above = marks.find_where(mark => mark.words == number) else panic("no such step")
+    below = marks[above..].first_where(mark => mark.words == name) else panic("no such name")
+    expect below.area.top - marks[above].area.bottom >= 2
+  })
+}
