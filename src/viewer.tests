@@ -13,6 +13,8 @@ fn Area.overlaps(self, other: Area) -> Bool {
   @left < other.right and other.left < @right and @top < other.bottom and other.top < @bottom
 }
 
+fn Area.padded(self, by: Int) -> Area { area_around([@left, @right], [@top, @bottom], by) }
+
 fn Area.moved(self, x: Int, y: Int) -> Area {
   Area { left: @left + x, top: @top + y, right: @right + x, bottom: @bottom + y }
 }
@@ -258,16 +260,22 @@ fn dejavu_width(letter: Char) -> Int {
   }
 }
 
-// Nothing is cut off or too near the edge to print, and no mark hides or runs into another.
+// The least space between two texts. Their sizes are only estimated, so any nearer they may touch.
+const text_gap = 2
+
+// Nothing is cut off or too near the edge to print, no mark hides or runs into another, and no text
+// touches other text.
 pub fn Picture.check_layout(self) {
   expect @width == 800
   printable = Area { left: 30, top: 30, right: @width - 30, bottom: @height - 30 }
   expect @marks.first_where(mark => not printable.contains(mark.area)) == none
   expect @marks.any(mark => mark.area.bottom > @height - 60)
   for index, mark in @marks {
+    padded = mark.area.padded(text_gap)
     for other in @marks[index + 1..] {
-      if other.area.top >= mark.area.bottom { break }
-      if not mark.area.overlaps(other.area) { continue }
+      if other.area.top >= padded.bottom { break }
+      are_texts = mark.shape == :text and other.shape == :text
+      if not other.area.overlaps(if are_texts { padded } else { mark.area }) { continue }
       (under, over) = if mark.layer < other.layer { (mark, other) } else { (other, mark) }
       if not may_cover(under, over) { panic("{over} runs into {under}") }
     }
