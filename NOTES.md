@@ -33,6 +33,7 @@ None.
   blanks or none, and a dancer's partner is only blanked out if that partner is their first choice.
 - A rankings key strikes out a name and a blank that it can't fill, and names the two dancers who
   would then leave their partners.
+- In a key's tables, each step number is above its name and clear of it, whatever the names.
 - A single puzzle's pictures are 800 wide and as tall as they need to be, and aren't split into pages.
 - `--out` makes its folder if need be, always saves the key, and replaces files of the same name. It
   lists each on standard error once it's in place.

@@ -130,8 +130,9 @@ These are only tested:
   solves it for itself, and checks each sentence of the key, and that every blank gets filled in.
 - The pictures match the words. For the same range, a test reads the saved SVG by where its marks are:
   each name, blank, strike, gold box, step number and card. The drawn sheet shows none of the answer.
-- All that's drawn lies on the page, and clear of the rest. The size of text is estimated, for
-  Helvetica or Arial and for DejaVu Sans, the wide font that often stands in for them.
+- All that's drawn lies on the page, and clear of the rest, with a gap between any two texts, such as a
+  step number and its name. The size of text is estimated, for Helvetica or Arial and for DejaVu Sans,
+  the wide font that often stands in for them.
 - A seed makes the puzzle that it always has. Nine seeds are pinned for every kind, level and size.
 - The search for all stable arrangements misses none. That's tested in full up to 5 couples, and
   beyond that only for each side's best arrangement.

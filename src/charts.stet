@@ -25,9 +25,16 @@ pub fn printed_cell(dancer: Dancer?) -> Cell {
 }
 
 // Draws a wish list after its owner's name. The frame is that of the name, and sets each cell's
-// size.
-pub fn draw_list(edit page: Page, frame: Frame, size: Int, owner: Dancer, cells: [Cell]) {
-  baseline = frame.y + frame.height / 2 + size / 3
+// size. The names are `drop` below the middle.
+pub fn draw_list(
+  edit page: Page,
+  frame: Frame,
+  size: Int,
+  owner: Dancer,
+  cells: [Cell],
+  drop: Int = 0,
+) {
+  baseline = frame.y + frame.height / 2 + size / 3 + drop
   page.box(frame_at(frame, 0), color_of(side_of(owner)), "none")
   label = Font { size, color: "white", weight: "bold", anchor: :middle }
   draw_name(edit page, frame, 0, baseline, label, owner)
@@ -75,6 +82,9 @@ fn draw_name(
 
 const row_height = 32
 
+// In tables that have step numbers, the names are this much lower, so that any name clears them.
+const room_for_numbers = 5
+
 // What a side's table takes up besides its rows.
 const above_rows = 47
 const below_rows = 6
@@ -109,8 +119,10 @@ fn draw_side(edit page: Page, x: Int, width: Int, height: Int, side: Side, rows:
   }
 
   page.y += above_rows
+  has_numbers = rows.any(row => row.any(cell => cell.step is not none))
+  drop = if has_numbers { room_for_numbers } else { 0 }
   for dancer in side.members(rows.size) {
-    draw_list(edit page, Frame { ..frame, y: page.y }, 14, dancer, rows[dancer])
+    draw_list(edit page, Frame { ..frame, y: page.y }, 14, dancer, rows[dancer], drop)
     page.y += frame.height
   }
 
