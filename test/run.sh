@@ -24,7 +24,9 @@ test "$(ls pictures | wc -l)" -eq 12
 python3 -c 'import sys, xml.dom.minidom as dom; [dom.parse(name) for name in sys.argv[1:]]' pictures/*
 
 # Output that can't be written is reported.
-status=0
-"$PROGRAM" > /dev/full 2> complaint || status=$?
-test "$status" -eq 1
-test -s complaint
+for options in "" "--class 2" --help -h; do
+  status=0
+  "$PROGRAM" $options > /dev/full 2> complaint || status=$?
+  test "$status" -eq 1
+  grep -q '^partners: "standard output": the disk is full$' complaint
+done
