@@ -42,7 +42,7 @@ None.
 - A disk error after all the files are written, while they're put in place, may leave some missing.
 - Runs that save in one folder take turns by locking it, so a folder that can't be read or locked is
   refused. So is a link, a folder or a read-only file that has a saved file's name.
-- It exits with 2 for a wrong option, and with 1 if it can't save or print.
+- It exits with 2 for a wrong option, and with 1 if it can't save or print, even if that's the help.
 
 ### Other names
 - `--rename` takes entries `OLD=NEW`, with commas between them and no spaces. If the option is given

@@ -104,12 +104,23 @@ fn with_hint(error: cli.Error) -> cli.Error {
   cli.invalid("partners", "it doesn't take any operands, so write --rename's value with no spaces")
 }
 
+// Returns the exit code. If the work can't save or print, it says why.
+fn reporting_failure(work: fn() fails io.Error) -> u8 {
+  work() catch e { return io.report(1, "partners: {e}") }
+  0
+}
+
 fn main() -> u8 {
-  options = cli.read<Options>("partners") catch e { return cli.report(with_hint(e)) }
+  // The help is printed here, since `cli` would end with 101 if it couldn't.
+  options = cli.read<Options>("partners", prints_help: false) catch e {
+    if e.reason != :help { return cli.report(with_hint(e)) }
+    help = e.help.map(line => "{line.unquoted()}\n").join("")
+    return reporting_failure(() => io.write_stdout(help))
+  }
+
   names = naming.renamed(naming.parse(options.rename), 2 * options.couples) catch e {
     return cli.report(cli.invalid("partners", e.message()))
   }
 
-  run(options, names) catch e { return io.report(1, "partners: {e}") }
-  0
+  reporting_failure(() => run(options, names))
 }

@@ -128,6 +128,15 @@ test "saving replaces both pictures and lists them, and doesn't print the key" w
   })
 }
 
+test "the help is printed whole, on standard output" with scenarios {
+  with_tool(() => {
+    help = run_command(each("--help", "-h"))
+    expect help.exit_code == 0 and help.stderr == ""
+    expect help.stdout.starts_with("usage: partners [options]\nMakes a puzzle")
+    expect help.stdout.ends_with("\n  -h, --help\n")
+  })
+}
+
 test "a wrong option is refused" with scenarios {
   with_tool(() => {
     refusal = run_command(each("--couples 3", "--couples 14", "--level silly", "--seed x", "extra"))
