@@ -27,6 +27,9 @@ size and seed usually have the same lists, and then each shows the other's answe
 | medium | One such pair starts you off, but that isn't enough. | Some lists wait on others, in a chain half as long as there are couples. |
 | hard | No two dancers are each other's first choice. | No two are each other's first choice, and the chain is as long as there are couples. |
 
+A small pairs puzzle's answer is sometimes just one side's first choices, even if it's hard. For graded
+work, use 7 couples or more.
+
 ## Printing a class set
     tmp/main --class 30 --out tmp/handouts           # 30 numbered sheets, each with its own answer
     tmp/main --class 30 --seed 42 --key              # a set as text, with its marking list
