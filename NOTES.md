@@ -52,7 +52,7 @@ None.
 - An entry for a dancer who isn't in the puzzle has to follow those rules, and changes nothing.
 - A dancer keeps their side, row and place in every list. Printed columns and a class's seeds are as
   they are with the usual names.
-- The mark comes last in each heading that has the kind, level and size, so a marking list's has
+- `renamed` comes last in each heading that has the kind, level and size, so a marking list's has
   `class of 30, renamed`. The list of names is never shown, since it has the old ones.
 - A value that can't be used is a wrong option. The message has `--rename`, and says what to correct.
 - In a picture, a new name or a line that has one is drawn with narrower letters of the same height, if

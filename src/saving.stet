@@ -22,7 +22,9 @@ pub fn save_together(path: Path, files: [File], announce: fn(Str)) {
 fn replace_all(folder: io.Folder, files: [File], announce: fn(Str)) {
   // No old file goes until all the new ones are written.
   claim before io.Folder.remove(_, _, _) {
-    every file in files { write_draft(file: file) returned _ }
+    every file in files {
+      io.Folder.stage(data: file.contents, at: file.draft()) returned _
+    }
   }
 
   // No new file appears until all the old ones have gone.
