@@ -7,13 +7,10 @@ import server/scenarios { CommandResult, read_file, run_command, write_file }
 import ./dancers { Dancer }
 import ./proofreader
 import ./reader
+import ./teacher { ClassHandout, class_handout_for, handout_for, options_for, paths_on_disk, saved }
 import ./viewer { Mark, Picture, Typeface }
 
 fn with_tool(scene: fn()) { scenarios.run(main, autostart: false, scene) }
-
-fn options_for(recipe: Recipe) -> Text {
-  "--kind {recipe.kind.name} --level {recipe.level.name} --couples {recipe.couples} --seed {recipe.seed}"
-}
 
 fn check_printed(recipe: Recipe) {
   printed = run_command("{options_for(recipe)} --key").stdout
@@ -38,24 +35,6 @@ test "the printed puzzle and key are right for every kind, level and size" with 
   couples = Couples(each(4..=13))
   recipe = Recipe { kind: each(Kind.all), level: each(Level.all), couples, seed: 5 }
   with_tool(() => check_printed(recipe))
-}
-
-// What's added to the names of the files, going by the printed heading.
-fn mark_for(printed: Str) -> Text {
-  if printed.lines()[0].ends_with(", renamed)") { "-renamed" } else { "" }
-}
-
-// What one run prints, and how the pictures that it saves look in one typeface.
-type Handout { printed: Text, sheet: Picture, key: Picture }
-
-fn handout_for(recipe: Recipe, typeface: Typeface, more_options: Str = "") -> Handout {
-  printed = run_command("{options_for(recipe)} --key --out class {more_options}").stdout
-  stem = "class/{recipe.kind.name}-{recipe.level.name}-{recipe.couples}-seed{recipe.seed}{mark_for(printed)}"
-  Handout {
-    printed,
-    sheet: viewer.look_at(read_file("{stem}.svg") else panic("the sheet isn't saved"), typeface),
-    key: viewer.look_at(read_file("{stem}-key.svg") else panic("the key isn't saved"), typeface),
-  }
 }
 
 fn check_pictures(recipe: Recipe) {
@@ -86,7 +65,7 @@ test "the pictures are right for every kind, level and size" with scenarios {
 test "the instructions aren't cut off on a machine that has no Helvetica or Arial" with scenarios {
   with_tool(() => {
     _ = run_command("--kind rankings --seed 1 --out class")
-    svg = read_file("class/rankings-medium-5-seed1.svg") else panic("the sheet isn't saved")
+    svg = saved("class/rankings-medium-5-seed1.svg")
     sheet = viewer.look_at(svg, :dejavu_sans)
     expect sheet.marks.filter(mark => mark.area.right > sheet.width).map(mark => mark.words) == []
   })
@@ -120,9 +99,7 @@ test "saving replaces both pictures and lists them, and doesn't print the key" w
     saving = run_command("--seed 8 --out class")
     expect saving.exit_code == 0 and saving.stderr == "Saved {sheet}\nSaved {key}\n"
     expect saving.stdout == run_command("--seed 8").stdout
-    for name in [sheet, key] {
-      expect (read_file("class/{name}") else "").starts_with("<svg")
-    }
+    for name in [sheet, key] { expect saved("class/{name}").starts_with("<svg") }
 
     expect read_file("class/other.svg") == "old"
   })
@@ -148,7 +125,7 @@ test "the drawn sheet shows what the printed one does, and no more" with scenari
   with_tool(() => {
     (kind, couples) = (each(Kind.all).name, each(4, 7))
     printed = run_command("--kind {kind} --couples {couples} --seed 7 --out class/week1").stdout
-    picture = read_file("class/week1/{kind}-medium-{couples}-seed7.svg") else panic("not saved")
+    picture = saved("class/week1/{kind}-medium-{couples}-seed7.svg")
     drawn = reader.texts_in(picture)
     expect reader.drawn_tables(drawn) == reader.printed_tables(printed)
 
@@ -349,33 +326,27 @@ test "a class that can't be made is refused, and nothing is printed or saved" wi
 
     refusal = run_command("{options} --key --out handouts")
     expect refusal.exit_code == 2 and refusal.stdout == "" and refusal.stderr.contains(hint)
-    scenarios.main_host().edit_disk(disk => { expect disk.files.is_empty() })
+    expect paths_on_disk().is_empty()
   })
 }
 
-fn saved_for_class(first: Recipe, size: Int, printed: Str, name: Str) -> Text {
-  stem = "{first.kind.name}-{first.level.name}-{first.couples}-seed{first.seed}"
-  read_file("sets/{stem}-class{size}{mark_for(printed)}/{name}") else panic("{name} isn't saved")
-}
-
 // Returns how many pages the marking list takes.
-fn check_marking_list(first: Recipe, size: Int, printed: Str, typeface: Typeface) -> Int {
-  var pile = viewer.look_at_pages(saved_for_class(first, size, printed, "answers.html"), typeface)
+fn check_marking_list(class: ClassHandout, typeface: Typeface) -> Int {
+  var pile = viewer.look_at_pages(class.answers, typeface)
   pages = viewer.take_pages(edit pile, "Answers")
   expect pile.is_empty()
-  proofreader.check_marking_pages(pages, printed)
+  proofreader.check_marking_pages(pages, class.printed)
   pages.size
 }
 
 // Compares each sheet's and key's pages with what its seed makes alone, with the same new names.
 fn check_saved_class(first: Recipe, size: Int, typeface: Typeface, entries: Str = "") {
-  renaming = if entries.is_empty() { "" } else { "--rename {entries}" }
-  printed = run_command("{options_for(first)} --class {size} --key --out sets {renaming}").stdout
-  _ = check_marking_list(first, size, printed, typeface)
-  var sheets = viewer.look_at_pages(saved_for_class(first, size, printed, "sheets.html"), typeface)
-  var keys = viewer.look_at_pages(saved_for_class(first, size, printed, "keys.html"), typeface)
+  class = class_handout_for(first, size, entries)
+  _ = check_marking_list(class, typeface)
+  var sheets = viewer.look_at_pages(class.sheets, typeface)
+  var keys = viewer.look_at_pages(class.keys, typeface)
   for index, single in one_at_a_time(first, size) {
-    alone = handout_for(Recipe { ..first, seed: single.seed }, typeface, renaming)
+    alone = handout_for(Recipe { ..first, seed: single.seed }, typeface, entries)
     text = single.printed.replace(single.printed.lines()[0], alone.printed.lines()[0])
     sheet = viewer.take_pages(edit sheets, "Sheet {index + 1}")
       .map(page => with_usual_names(page, entries))
@@ -418,10 +389,8 @@ test "a marking list for 30 pairs sheets at 5 couples takes one page, and a long
 
   first = Recipe { kind, level: :medium, couples, seed: each(42, Int.min_value()) }
   with_tool(() => {
-    printed = run_command("{options_for(first)} --class {size} --key --out sets").stdout
-    for typeface in Typeface.all {
-      expect check_marking_list(first, size, printed, typeface) == pages
-    }
+    class = class_handout_for(first, size)
+    for typeface in Typeface.all { expect check_marking_list(class, typeface) == pages }
   })
 }
 
@@ -434,8 +403,7 @@ test "the sheets' file doesn't have a seed" with scenarios {
       seed: 987650,
     }
 
-    printed = run_command("{options_for(first)} --class 3 --key --out sets").stdout
-    sheets = saved_for_class(first, 3, printed, "sheets.html")
+    sheets = class_handout_for(first, 3).sheets
     expect not sheets.contains("98765") and not sheets.lower_ascii().contains("seed")
   })
 }
@@ -450,11 +418,9 @@ test "saving a class replaces its files and lists them, and saves no single pict
     listing = names.map(name => "Saved {name}\n").join("")
     expect run_command("--seed 42 --class 2 --out sets")
       == CommandResult { stdout: two_sheets, stderr: "First seed 42\n{listing}" }
-    for name in names {
-      expect (read_file("sets/{name}") else "").starts_with("<!doctype html>")
-    }
+    for name in names { expect saved("sets/{name}").starts_with("<!doctype html>") }
 
-    scenarios.main_host().edit_disk(disk => { expect disk.files.size == names.size })
+    expect paths_on_disk().size == names.size
   })
 }
 
@@ -618,7 +584,7 @@ test "names that can't be used are refused, and nothing is printed or saved" wit
     refusal = run_command("--seed 1 --key --out handouts {each("", "--class 2")} --rename {value}")
     expect refusal.exit_code == 2 and refusal.stdout == ""
     expect refusal.stderr.contains("--rename") and refusal.stderr.contains(hint)
-    scenarios.main_host().edit_disk(disk => { expect disk.files.is_empty() })
+    expect paths_on_disk().is_empty()
   })
 }
 
@@ -648,7 +614,7 @@ fn with_usual_names(picture: Picture, entries: Str) -> Picture {
 // A new name may also be a word, such as "An", so the printed text is changed back in the same way.
 fn check_renamed_pictures(recipe: Recipe, entries: Str) {
   for typeface in Typeface.all {
-    handout = handout_for(recipe, typeface, "--rename {entries}")
+    handout = handout_for(recipe, typeface, entries)
     handout.sheet.check_layout()
     handout.key.check_layout()
     printed = reworded(handout.printed, swaps_for(entries))
@@ -676,14 +642,12 @@ test "the pictures have any new names in place of the usual ones" (recipe: Recip
 
 test "an entry that renames nobody in the puzzle leaves its pictures as they were" with scenarios {
   with_tool(() => {
-    saved = ["", "--rename Max=Emma,Zoe=Ada,Quin=Quin"].map(more => {
+    pictures = ["", "--rename Max=Emma,Zoe=Ada,Quin=Quin"].map(more => {
       _ = run_command("--couples 12 --seed 1 --out class {more}")
-      [".svg", "-key.svg"].map(
-        end => read_file("class/pairs-medium-12-seed1{end}") else panic("not saved")
-      )
+      [".svg", "-key.svg"].map(end => saved("class/pairs-medium-12-seed1{end}"))
     })
 
-    expect saved[0] == saved[1]
+    expect pictures[0] == pictures[1]
   })
 }
 
@@ -703,10 +667,9 @@ test "a marking list for 30 pairs sheets at 5 couples takes one page with any na
     with scenarios {
   set_time_limit(120s)
   first = Recipe { kind: :pairs, level: :medium, couples: 5, seed: each(42, Int.min_value()) }
-  renaming = "--rename {entries_ending(each("mmm", "ena"))}"
   with_tool(() => {
-    printed = run_command("{options_for(first)} --class 30 --key --out sets {renaming}").stdout
-    for typeface in Typeface.all { expect check_marking_list(first, 30, printed, typeface) == 1 }
+    class = class_handout_for(first, 30, entries_ending(each("mmm", "ena")))
+    for typeface in Typeface.all { expect check_marking_list(class, typeface) == 1 }
   })
 }
 
@@ -722,7 +685,7 @@ test "a key that's remade without the new names has another heading, and replace
     )
     names = ["pairs-medium-5-seed42-renamed.svg", "pairs-medium-5-seed42-renamed-key.svg"]
     expect swapped.stderr == "Saved {names[0]}\nSaved {names[1]}\n"
-    pictures = names.map(name => read_file("w/{name}") else panic("{name} isn't saved"))
+    pictures = names.map(name => saved("w/{name}"))
 
     remade = run_command("--seed 42 --key --out w")
     expect remade.stdout.starts_with("Partners Who Will Stay (pairs, medium, 5 couples, seed 42)\n")
@@ -737,13 +700,13 @@ fn check_marks(recipe: Recipe, is_class: Bool, one: Dancer, other: Dancer) {
   entries = if one == other { "{ones}={ones}" } else { "{ones}={others},{others}={ones}" }
   is_renamed = one != other and min(one, other) < 2 * recipe.couples
   class = if is_class { "--class 2" } else { "" }
-  ran = run_command("{options_for(recipe)} {class} --rename {entries} --key --out w")
-  paths = scenarios.main_host().edit_disk(disk => disk.files.keys())
+  ran = run_command("{options_for(recipe, entries)} {class} --key --out w")
+  paths = paths_on_disk()
   expect ran.exit_code == 0 and paths.size == if is_class { 3 } else { 2 }
   var documents: List<List<Text>> = [ran.stdout.lines().map(line => Text(line.trim_suffix(")")))]
   for path in paths {
     expect path.contains("-renamed") == is_renamed
-    documents.push(reader.texts_in(read_file(path) else panic("{path} is gone")))
+    documents.push(reader.texts_in(saved(path)))
   }
 
   sort = "{recipe.kind.name}, {recipe.level.name}, {recipe.couples} couples"
@@ -777,7 +740,7 @@ test "a disk that fills up at a class's keys leaves its sheets as they were" wit
     options = "--class 2 --level hard --seed 5 --out c"
     _ = run_command("{options} --rename Ben=Bo")
     sheets = "c/pairs-hard-5-seed5-class2-renamed/sheets.html"
-    before = read_file(sheets) else panic("the sheets aren't saved")
+    before = saved(sheets)
     scenarios.main_host().edit_disk(disk => { disk.free_bytes = 2 * before.size })
     failure = run_command("{options} --rename Ben=Jo")
     expect failure.exit_code == 1 and failure.stderr.contains("the disk is full")
@@ -790,14 +753,11 @@ test "a disk that fills up at a class's keys leaves its sheets as they were" wit
 type Saves { options: Text, paths: List<Text> }
 
 fn Saves.new(is_class: Bool) -> Saves {
-  options = "--kind rankings --level easy --couples 4 --seed 1 --out w"
-  stem = "rankings-easy-4-seed1"
-  if not is_class {
-    return Saves { options, paths: ["{stem}-renamed.svg", "{stem}-renamed-key.svg"] }
+  recipe = Recipe { kind: :rankings, level: :easy, couples: 4, seed: 1 }
+  Saves {
+    options: "{options_for(recipe)} --out w {if is_class { "--class 1" } else { "" }}",
+    paths: teacher.names_to_save(recipe, if is_class { 1 } else { none }, is_renamed: true),
   }
-
-  paths = ["sheets", "answers", "keys"].map(name => "{stem}-class1-renamed/{name}.html")
-  Saves { options: "{options} --class 1", paths }
 }
 
 // Each of the files names Cal.
@@ -808,11 +768,9 @@ fn Saves.files(self) -> List<Text?> { @paths.map(path => read_file("w/{path}")) 
 // Saves with this name, and returns the files. Nothing else may be left on the disk.
 fn Saves.finished(self, name: Str) -> List<Text?> {
   expect @run(name).exit_code == 0 and not @files().has(none)
-  expect count_of_files() == @paths.size
+  expect paths_on_disk().size == @paths.size
   @files()
 }
-
-fn count_of_files() -> Int { scenarios.main_host().edit_disk(disk => disk.files.size) }
 
 // Says which of the runs wrote each file.
 fn Saves.writers(self, runs: [(Text, List<Text?>)]) -> List<Text> {
@@ -860,7 +818,7 @@ test "a save that runs out of room anywhere leaves the disk as it was" with scen
         expect failure.exit_code == 1 and failure.stdout == ""
         expect failure.stderr.contains("{saves.paths[index]}\": the disk is full")
         expect not failure.stderr.contains("Saved")
-        expect saves.files() == before and count_of_files() == before.size
+        expect saves.files() == before and paths_on_disk().size == before.size
       }
     }
   })
@@ -901,10 +859,10 @@ test "a file that can't be replaced is reported, and the others stay as they wer
         }
       )
 
-    (before, count) = (saves.files(), count_of_files())
+    (before, count) = (saves.files(), paths_on_disk().size)
     failure = saves.run("Jo")
     expect failure.exit_code == 1 and failure.stderr.contains(last)
-    expect saves.files() == before and count_of_files() == count
+    expect saves.files() == before and paths_on_disk().size == count
   })
 }
 
@@ -940,12 +898,12 @@ test "a warning names the first such sheet, and comes in the later one's order, 
 }
 
 test "a step number in Ada's row is clear of the name below it" with scenarios {
-  (couples, renaming, number, name) =
-    each((Couples(13), "", "140", "Ned"), (Couples(6), "--rename Ola=Emma", "20", "Emma"))
+  (couples, entries, number, name) =
+    each((Couples(13), "", "140", "Ned"), (Couples(6), "Ola=Emma", "20", "Emma"))
 
   with_tool(() => {
     recipe = Recipe { kind: :pairs, level: :hard, couples, seed: 1 }
-    marks = handout_for(recipe, each(Typeface.all), renaming).key.marks
+    marks = handout_for(recipe, each(Typeface.all), entries).key.marks
     above = marks.find_where(mark => mark.words == number) else panic("no such step")
     below = marks[above..].first_where(mark => mark.words == name) else panic("no such name")
     expect below.area.top - marks[above].area.bottom >= 2
