@@ -1,14 +1,14 @@
 // These tests run the real main on a simulated machine, and trust nothing but what it prints.
 import file_details
-import random
 import system
 import tasks
 import server/scenarios { CommandResult, read_file, run_command, write_file }
 import ./dancers { Dancer }
 import ./proofreader
 import ./reader
+import ./renamer { changed_back, entries_ending, random_entries, renamed_by_hand, with_usual_names }
 import ./teacher { ClassHandout, class_handout_for, handout_for, options_for, paths_on_disk, saved }
-import ./viewer { Mark, Picture, Typeface }
+import ./viewer { Typeface }
 
 fn with_tool(scene: fn()) { scenarios.run(main, autostart: false, scene) }
 
@@ -37,9 +37,9 @@ test "the printed puzzle and key are right for every kind, level and size" with 
   with_tool(() => check_printed(recipe))
 }
 
-fn check_pictures(recipe: Recipe) {
+fn check_pictures(recipe: Recipe, entries: Str = "") {
   for typeface in Typeface.all {
-    handout = handout_for(recipe, typeface)
+    handout = changed_back(handout_for(recipe, typeface, entries), entries)
     handout.sheet.check_layout()
     handout.key.check_layout()
     proofreader.check_sheet(handout.sheet, handout.printed)
@@ -346,14 +346,18 @@ fn check_saved_class(first: Recipe, size: Int, typeface: Typeface, entries: Str 
   var sheets = viewer.look_at_pages(class.sheets, typeface)
   var keys = viewer.look_at_pages(class.keys, typeface)
   for index, single in one_at_a_time(first, size) {
-    alone = handout_for(Recipe { ..first, seed: single.seed }, typeface, entries)
+    recipe = Recipe { ..first, seed: single.seed }
+    alone = changed_back(handout_for(recipe, typeface, entries), entries)
+
+    // Once their names are changed back, the pages have to match a run that had no new names. Only
+    // its heading won't do, since theirs still say `renamed`.
     text = single.printed.replace(single.printed.lines()[0], alone.printed.lines()[0])
     sheet = viewer.take_pages(edit sheets, "Sheet {index + 1}")
       .map(page => with_usual_names(page, entries))
-    proofreader.check_sheet_pages(sheet, index + 1, with_usual_names(alone.sheet, entries), text)
+    proofreader.check_sheet_pages(sheet, index + 1, alone.sheet, text)
     key = viewer.take_pages(edit keys, "Sheet {index + 1}")
       .map(page => with_usual_names(page, entries))
-    proofreader.check_key_pages(key, with_usual_names(alone.key, entries), text)
+    proofreader.check_key_pages(key, alone.key, text)
   }
 
   expect sheets.is_empty() and keys.is_empty()
@@ -424,34 +428,6 @@ test "saving a class replaces its files and lists them, and saves no single pict
   })
 }
 
-fn changes_in(entries: Str) -> Map<Text, Text> {
-  sides = entries.split(',').map(entry => entry.split('=').list())
-  Map.of(sides, words => (Text(words[0]), Text(words[1])))
-}
-
-// Changes whole words, all at once.
-fn reworded(text: Str, changes: Map<Text, Text>) -> Text {
-  runs = text.bytes.chunks_by(byte => byte.is_letter()).map(run => run.utf8_lossy())
-  runs.map(run => changes.get(run) else run).join("")
-}
-
-// The same, but a table's row keeps the columns that it has with any names, and the headings say
-// so if a name has changed.
-fn renamed_by_hand(printed: Str, entries: Str) -> Text {
-  changed = reworded(printed, changes_in(entries))
-  lines = changed.split('\n').map(line => {
-    if line.starts_with("Partners Who") and changed != printed {
-      return line.replace(")", ", renamed)")
-    }
-
-    if not line.starts_with("  ") { return Text(line) }
-    words = line.words().list()
-    ("  {words[0].pad_end(9)}" + words[1..].map(word => word.pad_end(5)).join("")).trim_end()
-  })
-
-  lines.join("\n")
-}
-
 fn check_renamed_text(options: Str, entries: Str) {
   before = run_command(options)
   expect run_command("{options} --rename {entries}")
@@ -516,24 +492,6 @@ test "a new name may be another dancer's old one, part of one, or a word of the 
   with_tool(() => check_renamed_text(options, entries))
 }
 
-// Gives about half of the 26 dancers a name of any length, and no two the same.
-fn random_entries(seed: Int) -> Text {
-  var rng = random.new(seed), initials = copy "ABCDEFGHIJKLMNOPQRSTUVWXYZ".bytes
-  rng.shuffle(edit initials)
-  var entries = List<Text>()
-  for dancer in dancers.everyone(26) {
-    if rng.below(2) == 0 and not entries.is_empty() { continue }
-
-    // No usual name has any of these letters second.
-    var name = "{Char(initials[dancer])}{Char("bcfgjkmnprstvwxz"[rng.below(16)])}"
-    for _ in 0..rng.below(3) { name.push('a' + u8(rng.below(26))) }
-    entries.push("{naming.usual.of(dancer)}={name}")
-  }
-
-  rng.shuffle(edit entries)
-  entries.join(",")
-}
-
 test "any list of new names changes only the names and headings" (recipe: Recipe, seed: Int)
     with scenarios {
   set_time_limit(120s)
@@ -588,56 +546,21 @@ test "names that can't be used are refused, and nothing is printed or saved" wit
   })
 }
 
-// Gives each of the 26 dancers a capital of their own, and then `rest`.
-fn entries_ending(rest: Str) -> Text {
-  entries = dancers.everyone(26).map(dancer => {
-    "{naming.usual.of(dancer)}={Char("WMOQGDHNUABCKRVXZEPSTYFLIJ"[dancer])}{rest}"
-  })
-
-  entries.join(",")
-}
-
-// Each new name goes back to the usual one. A usual name that was left in by mistake gets the new
-// one, so that the proofreader sees it.
-fn swaps_for(entries: Str) -> Map<Text, Text> {
-  reversed = entries.split(',').map(entry => entry.split('=').list().reversed().join("="))
-  changes_in("{entries},{reversed.join(",")}")
-}
-
-fn with_usual_names(picture: Picture, entries: Str) -> Picture {
-  if entries.is_empty() { return picture }
-  swaps = swaps_for(entries)
-  marks = picture.marks.map(mark => Mark { ..mark, words: reworded(mark.words, swaps) })
-  Picture { ..picture, marks }
-}
-
-// A new name may also be a word, such as "An", so the printed text is changed back in the same way.
-fn check_renamed_pictures(recipe: Recipe, entries: Str) {
-  for typeface in Typeface.all {
-    handout = handout_for(recipe, typeface, entries)
-    handout.sheet.check_layout()
-    handout.key.check_layout()
-    printed = reworded(handout.printed, swaps_for(entries))
-    proofreader.check_sheet(with_usual_names(handout.sheet, entries), printed)
-    proofreader.check_key(with_usual_names(handout.key, entries), printed)
-  }
-}
-
 test "the pictures are right if a new name is also one of their words" with scenarios {
   recipe = Recipe { kind: each(Kind.all), level: :easy, couples: 4, seed: 0 }
-  with_tool(() => check_renamed_pictures(recipe, "Ada=An,Ned=If,Ben=In"))
+  with_tool(() => check_pictures(recipe, "Ada=An,Ned=If,Ben=In"))
 }
 
 test "the widest and the narrowest names fit the pictures, for every kind and size" with scenarios {
   set_time_limit(120s)
   recipe = Recipe { kind: each(Kind.all), level: :hard, couples: Couples(each(4..=13)), seed: 5 }
-  with_tool(() => check_renamed_pictures(recipe, entries_ending(each("mmm", "j"))))
+  with_tool(() => check_pictures(recipe, entries_ending(each("mmm", "j"))))
 }
 
 test "the pictures have any new names in place of the usual ones" (recipe: Recipe, seed: Int)
     with scenarios {
   set_time_limit(120s)
-  with_tool(() => check_renamed_pictures(recipe, random_entries(seed)))
+  with_tool(() => check_pictures(recipe, random_entries(seed)))
 }
 
 test "an entry that renames nobody in the puzzle leaves its pictures as they were" with scenarios {
