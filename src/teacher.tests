@@ -2,6 +2,7 @@
 // itself, and calls none of the code that names them.
 import server/scenarios { read_file, run_command }
 import ./puzzle { Recipe }
+import ./reader
 import ./viewer { Picture, Typeface }
 
 // `entries` is the value for `--rename`, if there's any.
@@ -47,4 +48,20 @@ pub fn class_handout_for(first: Recipe, size: Int, entries: Str = "") -> ClassHa
   (printed, [sheets, answers, keys]) =
     print_and_save(first, size, entries) else panic("expected three files")
   ClassHandout { printed, sheets, answers, keys }
+}
+
+// A sheet of a class, as a run for its seed alone prints it, with its key.
+pub data Single { seed: Int, printed: Text }
+
+// Makes a class the slow way, as a teacher would have to without --class.
+pub fn one_at_a_time(first: Recipe, size: Int) -> List<Single> {
+  var singles = List<Single>(), answers = Set<Text>(), seed = first.seed
+  while singles.size < size {
+    printed = run_command("{options_for(Recipe { ..first, seed })} --key").stdout
+    answers.add(reader.answer_to_mark(printed))
+    if answers.size > singles.size { singles.push(Single { seed, printed }) }
+    seed = seed.checked_add(1) else 0
+  }
+
+  singles
 }
