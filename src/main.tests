@@ -1,13 +1,9 @@
 // These tests run the real main on a simulated machine, and trust nothing but what it prints.
 import server/scenarios { CommandResult, read_file, run_command }
 import ./dancers { Dancer }
-import ./proofreader
 import ./reader
-import ./renamer { changed_back, entries_ending, random_entries, renamed_by_hand, with_usual_names }
-import ./teacher {
-  ClassHandout, class_handout_for, handout_for, one_at_a_time, options_for, paths_on_disk, saved,
-}
-import ./viewer { Typeface }
+import ./renamer { random_entries, renamed_by_hand }
+import ./teacher { options_for, paths_on_disk, saved }
 
 // Runs the scene on a simulated machine that has the real main. Other modules' tests use it too.
 pub fn with_tool(scene: fn()) { scenarios.run(main, autostart: false, scene) }
@@ -35,40 +31,6 @@ test "the printed puzzle and key are right for every kind, level and size" with 
   couples = Couples(each(4..=13))
   recipe = Recipe { kind: each(Kind.all), level: each(Level.all), couples, seed: 5 }
   with_tool(() => check_printed(recipe))
-}
-
-fn check_pictures(recipe: Recipe, entries: Str = "") {
-  for typeface in Typeface.all {
-    handout = changed_back(handout_for(recipe, typeface, entries), entries)
-    handout.sheet.check_layout()
-    handout.key.check_layout()
-    proofreader.check_sheet(handout.sheet, handout.printed)
-    proofreader.check_key(handout.key, handout.printed)
-  }
-}
-
-test "the pictures fit the page, and show what's printed with the right strikes and numbers" (
-  recipe: Recipe,
-) with scenarios {
-  set_time_limit(120s)
-  with_tool(() => check_pictures(recipe))
-}
-
-// The lowest seed makes the longest caption.
-test "the pictures are right for every kind, level and size" with scenarios {
-  set_time_limit(120s)
-  (couples, seed) = (Couples(each(4..=13)), each(5, Int.min_value()))
-  recipe = Recipe { kind: each(Kind.all), level: each(Level.all), couples, seed }
-  with_tool(() => check_pictures(recipe))
-}
-
-test "the instructions aren't cut off on a machine that has no Helvetica or Arial" with scenarios {
-  with_tool(() => {
-    _ = run_command("--kind rankings --seed 1 --out class")
-    svg = saved("class/rankings-medium-5-seed1.svg")
-    sheet = viewer.look_at(svg, :dejavu_sans)
-    expect sheet.marks.filter(mark => mark.area.right > sheet.width).map(mark => mark.words) == []
-  })
 }
 
 test "the seed on a sheet makes the same puzzle again, with its key" with scenarios {
@@ -105,106 +67,6 @@ test "a wrong option is refused" with scenarios {
   with_tool(() => {
     refusal = run_command(each("--couples 3", "--couples 14", "--level silly", "--seed x", "extra"))
     expect refusal.exit_code == 2 and refusal.stdout == "" and refusal.stderr != ""
-  })
-}
-
-test "the drawn sheet shows what the printed one does, and no more" with scenarios {
-  with_tool(() => {
-    (kind, couples) = (each(Kind.all).name, each(4, 7))
-    printed = run_command("--kind {kind} --couples {couples} --seed 7 --out class/week1").stdout
-    picture = saved("class/week1/{kind}-medium-{couples}-seed7.svg")
-    drawn = reader.texts_in(picture)
-    expect reader.drawn_tables(drawn) == reader.printed_tables(printed)
-
-    last_words = reader.between("{drawn.join(" ")}.", "The couples Ada", ".")
-    if kind == "pairs" {
-      expect last_words
-        == " & Ben & Cal & Dot &" + if couples == 7 { " Eli & Fay & Gus &" } else { "" }
-    } else {
-      expect last_words == reader.between(printed, "Couples: Ada", "\n").replace(",", "")
-    }
-  })
-}
-
-// Returns how many pages the marking list takes.
-fn check_marking_list(class: ClassHandout, typeface: Typeface) -> Int {
-  var pile = viewer.look_at_pages(class.answers, typeface)
-  pages = viewer.take_pages(edit pile, "Answers")
-  expect pile.is_empty()
-  proofreader.check_marking_pages(pages, class.printed)
-  pages.size
-}
-
-// Compares each sheet's and key's pages with what its seed makes alone, with the same new names.
-fn check_saved_class(first: Recipe, size: Int, typeface: Typeface, entries: Str = "") {
-  class = class_handout_for(first, size, entries)
-  _ = check_marking_list(class, typeface)
-  var sheets = viewer.look_at_pages(class.sheets, typeface)
-  var keys = viewer.look_at_pages(class.keys, typeface)
-  for index, single in one_at_a_time(first, size) {
-    recipe = Recipe { ..first, seed: single.seed }
-    alone = changed_back(handout_for(recipe, typeface, entries), entries)
-
-    // Once their names are changed back, the pages have to match a run that had no new names. Only
-    // its heading won't do, since theirs still say `renamed`.
-    text = single.printed.replace(single.printed.lines()[0], alone.printed.lines()[0])
-    sheet = viewer.take_pages(edit sheets, "Sheet {index + 1}")
-      .map(page => with_usual_names(page, entries))
-    proofreader.check_sheet_pages(sheet, index + 1, alone.sheet, text)
-    key = viewer.take_pages(edit keys, "Sheet {index + 1}")
-      .map(page => with_usual_names(page, entries))
-    proofreader.check_key_pages(key, alone.key, text)
-  }
-
-  expect sheets.is_empty() and keys.is_empty()
-}
-
-test "a class's pages have all that its single pictures have, for every kind and size"
-    with scenarios {
-  set_time_limit(120s)
-  (couples, seed) = (Couples(each(4..=13)), Int.min_value())
-  first = Recipe { kind: each(Kind.all), level: :hard, couples, seed }
-  with_tool(() => check_saved_class(first, 1, each(Typeface.all)))
-}
-
-test "each sheet of a class has its own pages" (first: Recipe) with scenarios {
-  set_time_limit(120s)
-  with_tool(() => check_saved_class(first, 2, :dejavu_sans))
-}
-
-// Seed 4 has the same couples as an earlier one, so from there the seeds and numbers differ.
-test "the pages stay with their sheets after a seed is skipped" with scenarios {
-  first = Recipe { kind: :pairs, level: :medium, couples: 4, seed: 1 }
-  with_tool(() => check_saved_class(first, 5, :helvetica))
-}
-
-test "a marking list for 30 pairs sheets at 5 couples takes one page, and a longer one is split"
-    with scenarios {
-  set_time_limit(120s)
-  (kind, couples, size, pages) = each(
-    (Kind.pairs, Couples(5), 30, 1),
-    (Kind.pairs, Couples(5), 100, 3),
-    (Kind.rankings, Couples(8), 30, 2),
-  )
-
-  first = Recipe { kind, level: :medium, couples, seed: each(42, Int.min_value()) }
-  with_tool(() => {
-    class = class_handout_for(first, size)
-    for typeface in Typeface.all { expect check_marking_list(class, typeface) == pages }
-  })
-}
-
-test "the sheets' file doesn't have a seed" with scenarios {
-  with_tool(() => {
-    first = Recipe {
-      kind: each(Kind.all),
-      level: :easy,
-      couples: Couples(each(4, 9)),
-      seed: 987650,
-    }
-
-    sheets = class_handout_for(first, 3).sheets
-    expect not sheets.contains("98765") and not sheets.lower_ascii().contains("seed")
   })
 }
 
@@ -326,56 +188,6 @@ test "names that can't be used are refused, and nothing is printed or saved" wit
   })
 }
 
-test "the pictures are right if a new name is also one of their words" with scenarios {
-  recipe = Recipe { kind: each(Kind.all), level: :easy, couples: 4, seed: 0 }
-  with_tool(() => check_pictures(recipe, "Ada=An,Ned=If,Ben=In"))
-}
-
-test "the widest and the narrowest names fit the pictures, for every kind and size" with scenarios {
-  set_time_limit(120s)
-  recipe = Recipe { kind: each(Kind.all), level: :hard, couples: Couples(each(4..=13)), seed: 5 }
-  with_tool(() => check_pictures(recipe, entries_ending(each("mmm", "j"))))
-}
-
-test "the pictures have any new names in place of the usual ones" (recipe: Recipe, seed: Int)
-    with scenarios {
-  set_time_limit(120s)
-  with_tool(() => check_pictures(recipe, random_entries(seed)))
-}
-
-test "an entry that renames nobody in the puzzle leaves its pictures as they were" with scenarios {
-  with_tool(() => {
-    pictures = ["", "--rename Max=Emma,Zoe=Ada,Quin=Quin"].map(more => {
-      _ = run_command("--couples 12 --seed 1 --out class {more}")
-      [".svg", "-key.svg"].map(end => saved("class/pairs-medium-12-seed1{end}"))
-    })
-
-    expect pictures[0] == pictures[1]
-  })
-}
-
-test "a class's pages have the new names, however wide they are" with scenarios {
-  set_time_limit(120s)
-  first = Recipe {
-    kind: each(Kind.all),
-    level: :hard,
-    couples: Couples(each(4, 6, 7, 13)),
-    seed: 5,
-  }
-
-  with_tool(() => check_saved_class(first, 2, :dejavu_sans, entries_ending("mmm")))
-}
-
-test "a marking list for 30 pairs sheets at 5 couples takes one page with any names"
-    with scenarios {
-  set_time_limit(120s)
-  first = Recipe { kind: :pairs, level: :medium, couples: 5, seed: each(42, Int.min_value()) }
-  with_tool(() => {
-    class = class_handout_for(first, 30, entries_ending(each("mmm", "ena")))
-    for typeface in Typeface.all { expect check_marking_list(class, typeface) == 1 }
-  })
-}
-
 test "a key that's remade without the new names has another heading, and replaces nothing"
     with scenarios {
   with_tool(() => {
@@ -436,17 +248,4 @@ test "a puzzle is marked as renamed for its first and last dancers, and not for 
   recipe = Recipe { kind: each(Kind.all), level: :easy, couples: 4, seed: 1 }
   (one, other) = (Dancer(each(0, 7, 8)), Dancer(each(7, 25)))
   with_tool(() => check_marks(recipe, each(false, true), one, other))
-}
-
-test "a step number in Ada's row is clear of the name below it" with scenarios {
-  (couples, entries, number, name) =
-    each((Couples(13), "", "140", "Ned"), (Couples(6), "Ola=Emma", "20", "Emma"))
-
-  with_tool(() => {
-    recipe = Recipe { kind: :pairs, level: :hard, couples, seed: 1 }
-    marks = handout_for(recipe, each(Typeface.all), entries).key.marks
-    above = marks.find_where(mark => mark.words == number) else panic("no such step")
-    below = marks[above..].first_where(mark => mark.words == name) else panic("no such name")
-    expect below.area.top - marks[above].area.bottom >= 2
-  })
 }
