@@ -1,6 +1,8 @@
 // The options, the seed and the help.
-import server/scenarios { run_command }
+import server/scenarios { CommandResult, run_command }
 import ./reader
+
+const help: Str = embed "samples/help.txt"
 
 // Runs the scene on a simulated machine that has the real main. The tests that use it, here and in
 // other files, trust nothing but what main prints and saves.
@@ -29,16 +31,21 @@ test "without options, each run makes a new medium pairs puzzle for five couples
 
 test "the help is printed whole, on standard output" with scenarios {
   with_tool(() => {
-    help = run_command(each("--help", "-h"))
-    expect help.exit_code == 0 and help.stderr == ""
-    expect help.stdout.starts_with("usage: partners [options]\nMakes a puzzle")
-    expect help.stdout.ends_with("\n  -h, --help\n")
+    expect run_command(each("--help", "-h")) == CommandResult { stdout: help }
   })
 }
 
 test "a wrong option is refused" with scenarios {
+  (options, hint) = each(
+    ("--couples 3", "--couples"),
+    ("--couples 14", "--couples"),
+    ("--level silly", "--level"),
+    ("--seed x", "--seed"),
+    ("extra", "operands"),
+  )
+
   with_tool(() => {
-    refusal = run_command(each("--couples 3", "--couples 14", "--level silly", "--seed x", "extra"))
-    expect refusal.exit_code == 2 and refusal.stdout == "" and refusal.stderr != ""
+    refusal = run_command(options)
+    expect refusal.exit_code == 2 and refusal.stdout == "" and refusal.stderr.contains(hint)
   })
 }
