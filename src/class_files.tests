@@ -2,6 +2,7 @@
 import server/scenarios
 import ./invent { Couples }
 import ./main { with_tool }
+import ./printout { Printout }
 import ./proofreader
 import ./puzzle { Kind, Recipe }
 import ./renamer { changed_back, entries_ending, with_usual_names }
@@ -28,14 +29,14 @@ fn check_saved_class(first: Recipe, size: Int, typeface: Typeface, entries: Str 
     alone = changed_back(handout_for(recipe, typeface, entries), entries)
 
     // Once their names are changed back, the pages have to match a run that had no new names. Only
-    // its heading won't do, since theirs still say `renamed`.
-    text = single.printed.replace(single.printed.lines()[0], alone.printed.lines()[0])
+    // its caption won't do, since theirs still say `renamed`.
+    printed = Printout { ..single.printed, caption: Printout(alone.printed).caption }
     sheet = viewer.take_pages(edit sheets, "Sheet {index + 1}")
       .map(page => with_usual_names(page, entries))
-    proofreader.check_sheet_pages(sheet, index + 1, alone.sheet, text)
+    proofreader.check_sheet_pages(sheet, index + 1, alone.sheet, printed)
     key = viewer.take_pages(edit keys, "Sheet {index + 1}")
       .map(page => with_usual_names(page, entries))
-    proofreader.check_key_pages(key, alone.key, text)
+    proofreader.check_key_pages(key, alone.key, printed)
   }
 
   expect sheets.is_empty() and keys.is_empty()

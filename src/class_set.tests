@@ -2,17 +2,16 @@
 import server/scenarios { CommandResult, run_command }
 import ./invent { Couples, Level }
 import ./main { with_tool }
+import ./printout { between }
 import ./puzzle { Kind }
-import ./reader
 import ./teacher { Single, one_at_a_time, options_for, paths_on_disk }
 
 // The line for each sheet whose blanks could be copied from an earlier one's, from the top down.
 fn copying_warnings(singles: [Single]) -> Text {
   var warnings = "", first_with = Map<List<Text>, Int>()
   for index, single in singles {
-    if not single.printed.contains("___") { continue }
-    words = reader.answer_to_mark(single.printed).replace(",", "").replace(";", "").words().list()
-    names = words.filter(word => not word.ends_with(":")).map(word => Text(word))
+    if not single.printed.has_blanks() { continue }
+    names = single.printed.names_in_blanks().flat_map(row => row.1)
     first = first_with.get_or_insert(names, index + 1)
     if first <= index {
       warnings.add("Sheets {first} and {index + 1} have the same names in their blanks\n")
@@ -27,9 +26,8 @@ fn check_printed_class(first: Recipe, size: Int) {
   var sheets = List<Text>(), entries = ""
   for index, single in singles {
     heading = "sheet {index + 1})\nName: ____________________"
-    sheets.push(single.printed.cut_text("\nKey\n").0.replace("seed {single.seed})", heading))
-    answer = reader.answer_to_mark(single.printed)
-    entries.add("Sheet {index + 1} (seed {single.seed}): {answer}\n")
+    sheets.push(single.printed.sheet.replace("seed {single.seed})", heading))
+    entries.add("Sheet {index + 1} (seed {single.seed}): {single.printed.answer_to_mark()}\n")
   }
 
   (stdout, stderr) = (sheets.join("\n"), "First seed {first.seed}\n{copying_warnings(singles)}")
@@ -153,7 +151,7 @@ test "a class skips repeated answers, and goes on from the largest seed to 0" wi
 test "the first seed on standard error makes the same class again" with scenarios {
   with_tool(() => {
     fresh = run_command("--class 3")
-    seed = reader.between(fresh.stderr, "First seed ", "\n")
+    seed = between(fresh.stderr, "First seed ", "\n")
     expect run_command("--class 3 --seed {seed}") == fresh
   })
 }

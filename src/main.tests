@@ -1,6 +1,6 @@
 // The options, the seed and the help.
 import server/scenarios { CommandResult, run_command }
-import ./reader
+import ./printout { Printout, between }
 
 const help: Str = embed "samples/help.txt"
 
@@ -13,15 +13,15 @@ test "the seed on a sheet makes the same puzzle again, with its key" with scenar
     kind = each(Kind.all).name
     sheet = run_command("--kind {kind}").stdout
     expect not sheet.contains("Answer")
-    seed = reader.between(sheet, "seed ", ")")
-    expect run_command("--kind {kind} --seed {seed} --key").stdout.starts_with("{sheet}\nKey\n")
+    seed = between(sheet, "seed ", ")")
+    expect Printout(run_command("--kind {kind} --seed {seed} --key").stdout).sheet == sheet
   })
 }
 
 test "without options, each run makes a new medium pairs puzzle for five couples" with scenarios {
   with_tool(() => {
     seeds = List.filled_by(5, _ => {
-      reader.between(run_command("").stdout, "(pairs, medium, 5 couples, seed ", ")").to_int()
+      between(run_command("").stdout, "(pairs, medium, 5 couples, seed ", ")").to_int()
         else panic("not a seed")
     })
 

@@ -3,9 +3,9 @@
 import server/scenarios { CommandResult, read_file, run_command }
 import ./main { with_tool }
 import ./puzzle { Kind, Recipe }
-import ./reader
 import ./renamer { random_entries, renamed_by_hand }
 import ./teacher { options_for, paths_on_disk, saved }
+import ./viewer
 
 fn check_renamed_text(options: Str, entries: Str) {
   before = run_command(options)
@@ -26,7 +26,7 @@ fn check_called_renamed(recipe: Recipe, is_class: Bool, one: Dancer, other: Danc
   var documents: List<List<Text>> = [ran.stdout.lines().map(line => Text(line.trim_suffix(")")))]
   for path in paths {
     expect path.contains("-renamed") == is_renamed
-    documents.push(reader.texts_in(saved(path)))
+    documents.push(viewer.texts_in(saved(path)))
   }
 
   sort = "{recipe.kind.name}, {recipe.level.name}, {recipe.couples} couples"

@@ -2,6 +2,7 @@
 import server/scenarios { run_command }
 import ./invent { Couples, Level }
 import ./main { with_tool }
+import ./printout { Printout, between }
 import ./proofreader
 import ./puzzle { Kind, Recipe }
 import ./reader
@@ -14,8 +15,9 @@ fn check_pictures(recipe: Recipe, entries: Str = "") {
     handout = changed_back(handout_for(recipe, typeface, entries), entries)
     handout.sheet.check_layout()
     handout.key.check_layout()
-    proofreader.check_sheet(handout.sheet, handout.printed)
-    proofreader.check_key(handout.key, handout.printed)
+    printed = Printout(handout.printed)
+    proofreader.check_sheet(handout.sheet, printed)
+    proofreader.check_key(handout.key, printed)
   }
 }
 
@@ -48,15 +50,15 @@ test "the drawn sheet shows what the printed one does, and no more" with scenari
     (kind, couples) = (each(Kind.all).name, each(4, 7))
     printed = run_command("--kind {kind} --couples {couples} --seed 7 --out class/week1").stdout
     picture = saved("class/week1/{kind}-medium-{couples}-seed7.svg")
-    drawn = reader.texts_in(picture)
+    drawn = viewer.texts_in(picture)
     expect reader.drawn_tables(drawn) == reader.printed_tables(printed)
 
-    last_words = reader.between("{drawn.join(" ")}.", "The couples Ada", ".")
+    last_words = between("{drawn.join(" ")}.", "The couples Ada", ".")
     if kind == "pairs" {
       expect last_words
         == " & Ben & Cal & Dot &" + if couples == 7 { " Eli & Fay & Gus &" } else { "" }
     } else {
-      expect last_words == reader.between(printed, "Couples: Ada", "\n").replace(",", "")
+      expect last_words == between(printed, "Couples: Ada", "\n").replace(",", "")
     }
   })
 }

@@ -3,18 +3,18 @@ import server/scenarios { CommandResult, run_command }
 import ./invent { Couples, Level }
 import ./main { with_tool }
 import ./reader
-import ./teacher { options_for }
+import ./teacher { printout_for }
 
 const easy_pairs: Str = embed "samples/easy_pairs.txt"
 const hard_rankings: Str = embed "samples/hard_rankings.txt"
 const largest_renamed: Str = embed "samples/largest_renamed.txt"
 
 fn check_printed(recipe: Recipe) {
-  printed = run_command("{options_for(recipe)} --key").stdout
-  lists = reader.check_puzzle(printed)
-  expect printed.contains("___") == (recipe.kind == :rankings)
-  expect lists.size == 2 * recipe.couples
-  if recipe.level == :hard { expect reader.sweetheart_pairs(lists) == 0 }
+  printed = printout_for(recipe)
+  reader.check_puzzle(printed)
+  expect printed.has_blanks() == (recipe.kind == :rankings)
+  expect printed.lists.size == 2 * recipe.couples
+  if recipe.level == :hard { expect reader.sweetheart_pairs(printed.lists) == 0 }
   match recipe.kind {
     :pairs => reader.check_pairs_level(printed, recipe.level)
     :rankings => reader.check_rankings_level(printed, recipe.level)

@@ -1,60 +1,34 @@
 // Works out from the printed puzzle and key what their pictures should show, and compares. It's
 // reader.tests that checks the printed text itself.
 import ./dancers { Dancer, everyone }
-import ./reader { between, named, pair }
+import ./printout { Printout, between, named, ordinals, read_place }
+import ./reader { pair }
 import ./viewer { Card, Entry, Picture, Style }
 
-// The rows as the sheet has them, the whole lists, the couples, and the key's steps.
-type Printed {
-  caption: Text,
-  rows: List<List<Dancer?>>,
-  lists: List<List<Dancer>>,
-  couples: List<Text>,
-  steps: List<Text>,
-  verdicts: List<(Dancer, Dancer)>,
-}
+// The two dancers in a step's "Not Ada & Ned" or "Ada isn't Ned's 1st choice".
+type Verdict = (Dancer, Dancer)
 
-fn Printed.new(text: Str) -> Printed {
-  (sheet, some(key)) = text.cut_text("\nKey\n") else panic("expected a key")
-  has_blanks = sheet.contains("___")
-  steps = reader.read_steps(key)
-  Printed {
-    caption: between(sheet, "(", ")"),
-    rows: reader.read_rows(sheet),
-    lists: reader.read_lists(if has_blanks { key } else { sheet }),
-    couples: between(text, if has_blanks { "Couples: " } else { "Answer: " }, "\n")
-      .split_text(", ")
-      .map(couple => "{couple}"),
-    steps,
-    verdicts: steps.map(dancers_in_verdict),
-  }
-}
-
-// Reads "Not Ada & Ned" or "Ada isn't Ned's 1st choice".
-fn dancers_in_verdict(step: Str) -> (Dancer, Dancer) {
+fn read_verdict(step: Str) -> Verdict {
   words = step.trim_prefix("Not ").words().list()
   (named(words[0]), named(words[2]))
 }
-
-fn Printed.has_blanks(self) -> Bool { @rows.any(row => row.has(none)) }
 
 fn as_given(dancer: Dancer?) -> Entry {
   Entry { dancer, style: if dancer is none { :blank } else { :plain } }
 }
 
 // The sheet has the printed rows and instructions, and nothing that hints at the answer.
-pub fn check_sheet(picture: Picture, text: Str) {
-  printed = Printed(text)
+pub fn check_sheet(picture: Picture, printed: Printout) {
   count = printed.rows.size
-  instructions = between(text, "\n\n", "\n\n").replace("\n", " ")
-  expect picture.words().contains("{printed.caption} {instructions}")
+  expect picture.words().contains("{printed.caption} {printed.instructions}")
   expect picture.lists().size == count
   expect picture.tables(count) == printed.rows.map(row => row.map(as_given))
   expect not picture.marks.any(mark => mark.shape == :strike)
   if printed.has_blanks() {
-    expect picture.couples() == printed.couples
+    expect picture.couples().join(", ") == printed.couples
   } else {
-    expect picture.couples() == printed.couples.map(couple => "{couple.cut(' ').0} & ___")
+    leaders = printed.couples.split_text(", ").map(couple => couple.cut(' ').0)
+    expect picture.couples() == leaders.map(leader => "{leader} & ___")
 
     // The squares of the scratch grid are all alike.
     squares = picture.marks
@@ -65,12 +39,12 @@ pub fn check_sheet(picture: Picture, text: Str) {
   }
 }
 
-pub fn check_key(picture: Picture, text: Str) {
-  printed = Printed(text)
+pub fn check_key(picture: Picture, printed: Printout) {
   count = printed.rows.size
+  verdicts = printed.steps.map(read_verdict)
   expect picture.marks.any(mark => mark.words == "Key · {printed.caption}")
-  expect picture.couples() == printed.couples
-  expect picture.tables(count) == everyone(count).map(owner => printed.answer_for(owner))
+  expect picture.couples().join(", ") == printed.couples
+  expect picture.tables(count) == everyone(count).map(owner => answer_for(printed, verdicts, owner))
   meaning = if printed.has_blanks() { "fills in that blank" } else { "strikes out that pair" }
   expect picture.words().contains("Each small number is the step that {meaning}.")
 
@@ -78,9 +52,9 @@ pub fn check_key(picture: Picture, text: Str) {
   expect cards.size == printed.steps.size
   for index, step in printed.steps {
     lists = if printed.has_blanks() {
-      printed.blank_lists(index)
+      blank_lists(printed, verdicts, index)
     } else {
-      printed.pair_lists(index)
+      pair_lists(printed, verdicts, index)
     }
 
     expect cards[index] == Card { words: "{index + 1}. {step}", lists }
@@ -88,27 +62,27 @@ pub fn check_key(picture: Picture, text: Str) {
 }
 
 // A list in the key's answer. Each name that a step strikes out or fills in has that step's number.
-fn Printed.answer_for(self, owner: Dancer) -> List<Entry> {
-  @lists[owner].map(dancer => {
-    if @has_blanks() {
-      if @rows[owner].has(dancer) { return as_given(dancer) }
-      index = @verdicts.find_where(verdict => verdict.1 == owner) else panic("no step fills it in")
+fn answer_for(printed: Printout, verdicts: [Verdict], owner: Dancer) -> List<Entry> {
+  printed.lists[owner].map(dancer => {
+    if printed.has_blanks() {
+      if printed.rows[owner].has(dancer) { return as_given(dancer) }
+      index = verdicts.find_where(verdict => verdict.1 == owner) else panic("no step fills it in")
       return Entry { dancer, style: :blank, number: index + 1 }
     }
 
-    index = @verdicts.find_where(((a, b)) => pair(a, b) == pair(owner, dancer))
+    index = verdicts.find_where(((a, b)) => pair(a, b) == pair(owner, dancer))
       else return Entry { dancer, style: :gold }
     Entry { dancer, style: :struck, number: index + 1 }
   })
 }
 
 // A card has the suitor's list and the courted dancer's, with what the earlier steps struck out.
-fn Printed.pair_lists(self, index: Int) -> List<(Dancer, List<Entry>)> {
-  step = @steps[index]
+fn pair_lists(printed: Printout, verdicts: [Verdict], index: Int) -> List<(Dancer, List<Entry>)> {
+  step = printed.steps[index]
   (courted, suitor) = (named(between(step, ", so ", " ")), named(between(step, " for ", ".")))
-  struck = @verdicts[..=index].map(((a, b)) => pair(a, b))
+  struck = verdicts[..=index].map(((a, b)) => pair(a, b))
   [suitor, courted].map(owner => {
-    entries = @lists[owner].map(dancer => {
+    entries = printed.lists[owner].map(dancer => {
       style: Style = match struck.find(pair(owner, dancer)) {
         some(at) => if at == index { :struck_in_red } else { :struck }
         none => if dancer == suitor or dancer == courted { :gold } else { :plain }
@@ -122,18 +96,18 @@ fn Printed.pair_lists(self, index: Int) -> List<(Dancer, List<Entry>)> {
 }
 
 // The suitor's list has only what's known by this step, and the other has the suitor in its blank.
-fn Printed.blank_lists(self, index: Int) -> List<(Dancer, List<Entry>)> {
-  (suitor, courted) = @verdicts[index]
-  var suitors = @rows[suitor].map(as_given)
-  if @verdicts[..index].any(verdict => verdict.1 == suitor) {
-    for place, dancer in @lists[suitor] { suitors[place].dancer = dancer }
+fn blank_lists(printed: Printout, verdicts: [Verdict], index: Int) -> List<(Dancer, List<Entry>)> {
+  (suitor, courted) = verdicts[index]
+  var suitors = printed.rows[suitor].map(as_given)
+  if verdicts[..index].any(verdict => verdict.1 == suitor) {
+    for place, dancer in printed.lists[suitor] { suitors[place].dancer = dancer }
   }
 
   wanted = suitors.find_where(entry => entry.dancer == courted) else panic("it isn't known yet")
   suitors[wanted].style = :gold
 
-  var courteds = @rows[courted].map(as_given)
-  upper = reader.read_place(between(@steps[index], "'s ", " choice"))
+  var courteds = printed.rows[courted].map(as_given)
+  upper = read_place(between(printed.steps[index], "'s ", " choice"))
   courteds[upper] = Entry { dancer: suitor, style: :struck_in_red }
   [(suitor, suitors), (courted, courteds)]
 }
@@ -150,16 +124,15 @@ fn looks_of(picture: Picture) -> List<Text> {
 }
 
 // A class's sheet has just what the single picture has, at the same size, but for its caption and a
-// line for a name. `text` is what the sheet's own seed prints.
-pub fn check_sheet_pages(pages: [Picture], number: Int, single: Picture, text: Str) {
-  printed = Printed(text)
+// line for a name. `printed` is what the sheet's own seed prints.
+pub fn check_sheet_pages(pages: [Picture], number: Int, single: Picture, printed: Printout) {
   seed = between("{printed.caption},", "seed ", ",")
   caption = printed.caption.replace("seed {seed}", "sheet {number}")
   expect pages.size <= if printed.rows.size <= 12 { 1 } else { 2 }
   expect pages[0].lists().size == printed.rows.size
 
   var whole = viewer.taped(pages)
-  check_sheet(whole, text.replace(printed.caption, caption))
+  check_sheet(whole, Printout { ..printed, caption })
   label =
     whole.marks.remove(whole.marks.find_where(mark => mark.words == "Name:") else panic("no name"))
   line =
@@ -173,9 +146,9 @@ pub fn check_sheet_pages(pages: [Picture], number: Int, single: Picture, text: S
 }
 
 // A class's key has just what the single picture has, and each card is whole on one page.
-pub fn check_key_pages(pages: [Picture], single: Picture, text: Str) {
+pub fn check_key_pages(pages: [Picture], single: Picture, printed: Printout) {
   whole = viewer.taped(pages)
-  check_key(whole, text)
+  check_key(whole, printed)
   expect looks_of(whole) == looks_of(single)
   expect pages.flat_map(page => page.cards()) == single.cards()
   for page in pages { check_nothing_parted(page, single.couples().size) }
@@ -191,7 +164,7 @@ fn check_nothing_parted(page: Picture, couples: Int) {
   expect squares == if has_grid { couples * couples } else { 0 }
 
   sides = texts.count(words => words == "Leaders" or words == "Followers")
-  expect texts.count(words => reader.ordinals.has(words)) == sides * couples
+  expect texts.count(words => ordinals.has(words)) == sides * couples
   expect page.lists().size == sides * couples + 2 * page.cards().size
 }
 

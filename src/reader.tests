@@ -1,80 +1,14 @@
 // A doubting student, who has only the printed text. It finds the answers for itself, and checks
 // each sentence of the key. It calls none of the code that makes or solves puzzles.
 import ./dancers { Dancer, everyone }
-import ./helpers {
-  dancer_with_initial, fillings_by_trying_all, stable_by_asking, stable_by_trying_all,
-}
+import ./helpers { fillings_by_trying_all, stable_by_asking, stable_by_trying_all }
 import ./invent { Level }
 import ./naming { usual }
-
-pub fn between(text: Str, start: Str, end: Str) -> Text {
-  (_, some(rest)) = text.cut_text(start) else panic("expected '{start}' in '{text}'")
-  (inside, some(_)) = rest.cut_text(end) else panic("expected '{end}' in '{rest}'")
-  inside
-}
+import ./printout { Printout, between, named, ordinals, read_place }
 
 // How many couples are each other's first choice.
 pub fn sweetheart_pairs(lists: [List<Dancer>]) -> Int {
   everyone(lists.size).count(dancer => lists[lists[dancer][0]][0] == dancer) / 2
-}
-
-pub fn named(word: Str) -> Dancer {
-  dancer = dancer_with_initial(word[0])
-  expect word.trim_suffix("'s").trim_chars(punctuation) == usual.of(dancer)
-  dancer
-}
-
-const punctuation = ascii_set(":,.")
-
-pub const ordinals: List<Text> = [
-  "1st", "2nd", "3rd", "4th", "5th", "6th", "7th", "8th", "9th", "10th", "11th", "12th", "13th",
-]
-
-// The rows of the tables in this text, by dancer. A blank is none.
-pub fn read_rows(text: Str) -> List<List<Dancer?>> {
-  lines = text.lines().filter(line => line.starts_with("  ")).map(line => line.words().list())
-  headings =
-    text.lines().filter(line => line.contains(" 1st  ")).map(line => line.words().list().join(" "))
-  places = ordinals[..lines.size / 2].join(" ")
-  expect headings == ["Leaders {places}", "Followers {places}"]
-  expect lines.map(words => named(words[0])) == everyone(lines.size).sorted_by(dancer => dancer % 2)
-  lines.sorted_by(words => named(words[0])).map(words => words[1..].map(read_cell))
-}
-
-fn read_cell(word: Str) -> Dancer? {
-  if word.starts_with("_") { none } else { named(word) }
-}
-
-// Each list has to name everyone on the other side once.
-pub fn read_lists(text: Str) -> List<List<Dancer>> {
-  lists = read_rows(text).map(row => row.map(cell => cell else panic("expected no blanks")))
-  for owner, list in lists {
-    expect list.sorted() == everyone(lists.size).filter(other => other % 2 != owner % 2)
-  }
-
-  lists
-}
-
-// Reads "Ada & Ned, Ben & Ola".
-fn read_couples(text: Str) -> List<Dancer> {
-  couples = text.split_text(", ").map(couple => couple.split_text(" & ").map(named))
-  var partners = List.filled(2 * couples.size, Dancer(0))
-  for couple in couples {
-    partners[couple[0]] = couple[1]
-    partners[couple[1]] = couple[0]
-  }
-
-  partners
-}
-
-// The key's steps, without their numbers.
-pub fn read_steps(text: Str) -> List<Text> {
-  var steps = List<Text>()
-  for line in text.lines() {
-    if line.strip_prefix("{steps.size + 1}. ") is some(step) { steps.push(step) }
-  }
-
-  steps
 }
 
 // The indexes of the steps that a sentence cites, as in "(steps 1, 4–6)".
@@ -105,13 +39,15 @@ fn check_only_stable(lists: [List<Dancer>], partners: List<Dancer>) {
   if lists.size <= 12 { expect stable_by_trying_all(lists) == [partners] }
 }
 
-// Checks a puzzle of either kind, and its key. Returns the whole lists.
-pub fn check_puzzle(printed: Str) -> List<List<Dancer>> {
-  // The checks below take these instructions for granted.
-  instructions = between(printed, "\n\n", "\n\n").replace("\n", " ")
+// Checks a puzzle of either kind, and its key.
+pub fn check_puzzle(printed: Printout) {
+  check_only_stable(printed.lists, printed.partners())
+
+  // The other checks take these instructions for granted.
+  instructions = printed.instructions
   expect instructions.contains("ranks possible partners, best first")
   expect instructions.contains("stable if no two dancers would both rather have each other")
-  if printed.contains("___") {
+  if printed.has_blanks() {
     expect instructions.contains("The couples shown here are stable. Fill in the blanks")
     check_rankings_puzzle(printed)
   } else {
@@ -120,14 +56,11 @@ pub fn check_puzzle(printed: Str) -> List<List<Dancer>> {
   }
 }
 
-// Checks a puzzle that asks for the couples, and its key. Returns the lists.
-fn check_pairs_puzzle(printed: Str) -> List<List<Dancer>> {
-  lists = read_lists(printed)
-  answer = read_couples(between(printed, "Answer: ", "\n"))
-  check_only_stable(lists, answer)
-
+// Checks a puzzle that asks for the couples, and its key.
+fn check_pairs_puzzle(printed: Printout) {
+  (lists, answer) = (printed.lists, printed.partners())
   var struck = List<(Dancer, Dancer)>()
-  for step in read_steps(printed) {
+  for step in printed.steps {
     words = step.words().list()
     courted = named(between(step, ", so ", " would"))
     rival = named(between(step, "would leave ", " for"))
@@ -156,27 +89,17 @@ fn check_pairs_puzzle(printed: Str) -> List<List<Dancer>> {
 
   couples = lists.size / 2
   expect struck.size == couples * (couples - 1)
-  lists
-}
-
-// Reads "3rd" as place 2.
-pub fn read_place(word: Str) -> Int {
-  ordinals.find(word.trim_chars(punctuation)) else panic("not a place")
 }
 
 const rankings_form = "X isn't X's N choice. X ranks X above X. If X ranked X N, above X, the two would leave their partners. So X ranks X N and X N."
 
-// Checks a puzzle that asks for the blanked-out rankings, and its key. Returns the filled lists.
-fn check_rankings_puzzle(printed: Str) -> List<List<Dancer>> {
-  (sheet, some(key)) = printed.cut_text("\nKey\n") else panic("expected a key")
-  rows = read_rows(sheet)
-  partners = read_couples(between(sheet, "Couples: ", "\n"))
-  lists = read_lists(key)
+// Checks a puzzle that asks for the blanked-out rankings, and its key.
+fn check_rankings_puzzle(printed: Printout) {
+  (rows, lists, partners) = (printed.rows, printed.lists, printed.partners())
   expect fillings_by_trying_all(rows, partners) == [lists]
-  check_only_stable(lists, partners)
 
   var penciled = copy rows, settled = List<Dancer>()
-  for step in read_steps(key) {
+  for step in printed.steps {
     expect form_of(step) == rankings_form
     [verdict, premise, danger, outcome] =
       step.split_text(". ").map(part => part.words().list()) else panic("expected four sentences")
@@ -202,15 +125,14 @@ fn check_rankings_puzzle(printed: Str) -> List<List<Dancer>> {
     settled.push(dancer)
   }
 
-  expect not settled.is_empty() and penciled == read_rows(key)
-  lists
+  expect not settled.is_empty() and penciled == lists.map(list => list.map(name => some(name)))
 }
 
 // Checks what README.md and NOTES.md promise of a pairs puzzle at this level.
-pub fn check_pairs_level(printed: Str, level: Level) {
-  lists = read_lists(printed)
+pub fn check_pairs_level(printed: Printout, level: Level) {
+  lists = printed.lists
   couples = lists.size / 2
-  harder_steps = read_steps(printed).count(step => not step.contains("each other's"))
+  harder_steps = printed.steps.count(step => not step.contains("each other's"))
   match level {
     :easy => expect harder_steps == 0 and 1 <= sweetheart_pairs(lists) <= couples / 3
     :medium => expect harder_steps > 0 and sweetheart_pairs(lists) == 1
@@ -219,12 +141,11 @@ pub fn check_pairs_level(printed: Str, level: Level) {
 }
 
 // The same, of a rankings puzzle.
-pub fn check_rankings_level(printed: Str, level: Level) {
-  (sheet, some(key)) = printed.cut_text("\nKey\n") else panic("expected a key")
-  rows = read_rows(sheet)
+pub fn check_rankings_level(printed: Printout, level: Level) {
+  rows = printed.rows
   couples = rows.size / 2
   var chains = List<Int>()
-  for step in read_steps(key) {
+  for step in printed.steps {
     chains.push(1 + read_citations(step).sum(index => chains[index]))
   }
 
@@ -234,34 +155,9 @@ pub fn check_rankings_level(printed: Str, level: Level) {
     :hard => (couples * 3 / 2, couples)
   }
 
-  lists = read_lists(key)
-  for dancer, partner in read_couples(between(sheet, "Couples: ", "\n")) {
-    expect rows[dancer].has(partner) or lists[dancer][0] == partner
+  for dancer, partner in printed.partners() {
+    expect rows[dancer].has(partner) or printed.lists[dancer][0] == partner
   }
-}
-
-// What a marker needs from a printed puzzle and its key: the couples, or else the names that go in
-// each list's blanks.
-pub fn answer_to_mark(printed: Str) -> Text {
-  if not printed.contains("___") { return between(printed, "Answer: ", "\n") }
-  lines = printed.lines().filter(line => line.starts_with("  ")).map(line => line.words().list())
-  var lists = List<Text>()
-  for index, row in lines[..lines.size / 2] {
-    var names = List<Text>()
-    for at, word in row {
-      if word == "___" { names.push(lines[lines.size / 2 + index][at]) }
-    }
-
-    if not names.is_empty() { lists.push("{row[0]} {names.join(", ")}") }
-  }
-
-  lists.join("; ")
-}
-
-// What each text element of a picture says, in order.
-pub fn texts_in(picture: Str) -> List<Text> {
-  elements = picture.lines().filter(line => line.starts_with("<text"))
-  elements.map(element => between(element, ">", "<").replace("&#39;", "'").replace("&amp;", "&"))
 }
 
 // The words of the printed tables, from left to right and top to bottom, without the blanks.

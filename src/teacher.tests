@@ -1,14 +1,18 @@
 // A teacher, who runs the command and picks up what it saves. It spells the names of the files for
 // itself, and calls none of the code that names them.
 import server/scenarios { read_file, run_command }
+import ./printout { Printout }
 import ./puzzle { Recipe }
-import ./reader
 import ./viewer { Picture, Typeface }
 
 // `entries` is the value for `--rename`, if there's any.
 pub fn options_for(recipe: Recipe, entries: Str = "") -> Text {
   renaming = if entries.is_empty() { "" } else { " --rename {entries}" }
   "--kind {recipe.kind.name} --level {recipe.level.name} --couples {recipe.couples} --seed {recipe.seed}{renaming}"
+}
+
+pub fn printout_for(recipe: Recipe) -> Printout {
+  Printout(run_command("{options_for(recipe)} --key").stdout)
 }
 
 // The files that a run should save, as it lists them. Without a class's size, they're the sheet and
@@ -51,14 +55,14 @@ pub fn class_handout_for(first: Recipe, size: Int, entries: Str = "") -> ClassHa
 }
 
 // A sheet of a class, as a run for its seed alone prints it, with its key.
-pub data Single { seed: Int, printed: Text }
+pub data Single { seed: Int, printed: Printout }
 
 // Makes a class the slow way, as a teacher would have to without --class.
 pub fn one_at_a_time(first: Recipe, size: Int) -> List<Single> {
   var singles = List<Single>(), answers = Set<Text>(), seed = first.seed
   while singles.size < size {
-    printed = run_command("{options_for(Recipe { ..first, seed })} --key").stdout
-    answers.add(reader.answer_to_mark(printed))
+    printed = printout_for(Recipe { ..first, seed })
+    answers.add(printed.answer_to_mark())
     if answers.size > singles.size { singles.push(Single { seed, printed }) }
     seed = seed.checked_add(1) else 0
   }

@@ -1,7 +1,7 @@
 // Someone who has only a saved picture, and sees what's where on it. It calls none of the code that
 // draws, and refuses any element or attribute that it wouldn't know how to see.
 import ./dancers { Dancer }
-import ./reader { between, named }
+import ./printout { between, named, ordinals }
 
 pub data Area { left: Int, top: Int, right: Int, bottom: Int }
 
@@ -204,8 +204,14 @@ fn read_figure(element: Str) -> Mark {
   Mark { shape: :figure, area, color: attribute(element, "stroke") }
 }
 
+// What each text element of a picture says, in order.
+pub fn texts_in(picture: Str) -> List<Text> {
+  elements = picture.lines().filter(line => line.starts_with("<text"))
+  elements.map(element => between(element, ">", "<").replace("&#39;", "'").replace("&amp;", "&"))
+}
+
 fn read_text(element: Str, typeface: Typeface) -> Mark {
-  words = reader.texts_in(element)[0]
+  words = texts_in(element)[0]
   (x, baseline, size) = (number(element, "x"), number(element, "y"), number(element, "font-size"))
   percent = if element.contains("\"bold\"") { typeface.bold_percent } else { 100 }
   width = words.char_list().sum(letter => typeface.width_of(letter)) * size * percent / 10_000
@@ -375,12 +381,11 @@ fn is_crossed_by(name: Area, strike: Area) -> Bool {
 pub fn Picture.tables(self, count: Int) -> List<List<Entry>> {
   lists = @lists()[..count].sorted_by(list => list.owner)
   expect lists.map(list => list.owner) == dancers.everyone(count)
-  headings = @marks.filter(mark => reader.ordinals.has(mark.words))
+  headings = @marks.filter(mark => ordinals.has(mark.words))
   for list in lists {
     for place, box in list.boxes {
       column = Area { ..box, top: 0 }
-      expect headings.last_where(mark => column.contains(mark.area))?.words
-        == reader.ordinals[place]
+      expect headings.last_where(mark => column.contains(mark.area))?.words == ordinals[place]
     }
   }
 
