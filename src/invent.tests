@@ -1,6 +1,7 @@
 import random
 import ./helpers { stable_by_trying_all }
 import ./pairs
+import ./reader
 
 test "one stable arrangement remains" (level: Level, is_larger: Bool, seed: Int) {
   var rng = random.new(seed)
@@ -13,8 +14,7 @@ test "the key of each level needs the reasons that the level promises" {
   couples = Couples(each(4..=13))
   level = each(Level.all)
   solution = pairs.solve(invent(couples, level, edit rng)) else panic("there's one answer")
-  lists = solution.wishes.lists
-  sweethearts = everyone(lists.size).count(dancer => lists[lists[dancer][0]][0] == dancer) / 2
+  sweethearts = reader.sweetheart_pairs(solution.wishes.lists)
   is_all_mutual = solution.steps.all(step => step.reason == :mutual)
   match level {
     :easy => expect is_all_mutual and 1 <= sweethearts <= couples / 3

@@ -2,10 +2,9 @@
 import server/scenarios { run_command }
 import ./invent { Couples, Level }
 import ./main { with_tool }
-import ./printout { Printout, between }
+import ./printout { Printout }
 import ./proofreader
 import ./puzzle { Kind, Recipe }
-import ./reader
 import ./renamer { changed_back, entries_ending, random_entries }
 import ./teacher { handout_for, saved }
 import ./viewer { Typeface }
@@ -34,33 +33,6 @@ test "the pictures are right for every kind, level and size" with scenarios {
   (couples, seed) = (Couples(each(4..=13)), each(5, Int.min_value()))
   recipe = Recipe { kind: each(Kind.all), level: each(Level.all), couples, seed }
   with_tool(() => check_pictures(recipe))
-}
-
-test "the instructions aren't cut off on a machine that has no Helvetica or Arial" with scenarios {
-  with_tool(() => {
-    _ = run_command("--kind rankings --seed 1 --out class")
-    svg = saved("class/rankings-medium-5-seed1.svg")
-    sheet = viewer.look_at(svg, :dejavu_sans)
-    expect sheet.marks.filter(mark => mark.area.right > sheet.width).map(mark => mark.words) == []
-  })
-}
-
-test "the drawn sheet shows what the printed one does, and no more" with scenarios {
-  with_tool(() => {
-    (kind, couples) = (each(Kind.all).name, each(4, 7))
-    printed = run_command("--kind {kind} --couples {couples} --seed 7 --out class/week1").stdout
-    picture = saved("class/week1/{kind}-medium-{couples}-seed7.svg")
-    drawn = viewer.texts_in(picture)
-    expect reader.drawn_tables(drawn) == reader.printed_tables(printed)
-
-    last_words = between("{drawn.join(" ")}.", "The couples Ada", ".")
-    if kind == "pairs" {
-      expect last_words
-        == " & Ben & Cal & Dot &" + if couples == 7 { " Eli & Fay & Gus &" } else { "" }
-    } else {
-      expect last_words == between(printed, "Couples: Ada", "\n").replace(",", "")
-    }
-  })
 }
 
 test "the pictures have any new names in place of the usual ones" (recipe: Recipe, seed: Int)

@@ -6,6 +6,7 @@ import ./naming { usual }
 
 pub data Printout {
   sheet: Text,                // all that comes before the key
+  title: Text,                // the heading, as far as the caption
   caption: Text,              // what the heading has in parentheses
   instructions: Text,         // on one line
   rows: List<List<Dancer?>>,  // as the sheet has them, with none for a blank
@@ -20,6 +21,7 @@ pub fn Printout.new(text: Str) -> Printout {
   has_blanks = text.contains(blank)
   printout = Printout {
     sheet,
+    title: sheet.cut_text(" (").0,
     caption: between(sheet, "(", ")"),
     instructions: between(sheet, "\n\n", "\n\n").replace("\n", " "),
     rows: read_rows(sheet),

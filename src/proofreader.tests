@@ -1,6 +1,7 @@
 // Works out from the printed puzzle and key what their pictures should show, and compares. It's
 // reader.tests that checks the printed text itself.
-import ./dancers { Dancer, everyone }
+import ./dancers { Dancer, Side, everyone }
+import ./naming { usual }
 import ./printout { Printout, between, named, ordinals, read_place }
 import ./reader { pair }
 import ./viewer { Card, Entry, Picture, Style }
@@ -17,10 +18,29 @@ fn as_given(dancer: Dancer?) -> Entry {
   Entry { dancer, style: if dancer is none { :blank } else { :plain } }
 }
 
+// All the words that a drawn sheet should have, in no particular order.
+fn words_for_sheet(printed: Printout) -> Text {
+  count = printed.rows.size
+  places = ordinals[..count / 2].join(" ")
+  all_names = everyone(count).map(dancer => usual.of(dancer)).join(" ")
+  listed =
+    printed.rows.flat_map(row => row.filter_map(cell => cell)).map(dancer => usual.of(dancer))
+  tables = "Leaders {places} Followers {places} {all_names} {listed.join(" ")}"
+  below_tables = if printed.has_blanks() {
+    "The couples {printed.couples.replace(",", "")}"
+  } else {
+    leaders = Side.leaders.members(count).map(leader => "{usual.of(leader)} &")
+    "Cross out the pairs that can't last {all_names} The couples {leaders.join(" ")}"
+  }
+
+  "{printed.title} {printed.caption} {printed.instructions} {tables} {below_tables}"
+}
+
 // The sheet has the printed rows and instructions, and nothing that hints at the answer.
 pub fn check_sheet(picture: Picture, printed: Printout) {
   count = printed.rows.size
   expect picture.words().contains("{printed.caption} {printed.instructions}")
+  expect picture.words().words().list().sorted() == words_for_sheet(printed).words().list().sorted()
   expect picture.lists().size == count
   expect picture.tables(count) == printed.rows.map(row => row.map(as_given))
   expect not picture.marks.any(mark => mark.shape == :strike)
@@ -132,12 +152,12 @@ pub fn check_sheet_pages(pages: [Picture], number: Int, single: Picture, printed
   expect pages[0].lists().size == printed.rows.size
 
   var whole = viewer.taped(pages)
-  check_sheet(whole, Printout { ..printed, caption })
   label =
     whole.marks.remove(whole.marks.find_where(mark => mark.words == "Name:") else panic("no name"))
   line =
     whole.marks.remove(whole.marks.find_where(mark => mark.shape == :rule) else panic("no line"))
   expect (line.area.top - label.area.bottom).abs() < 5 and line.area.right - label.area.right > 200
+  check_sheet(whole, Printout { ..printed, caption })
 
   whole.marks.retain(mark => mark.words != caption)
   captionless = single.marks.filter(mark => mark.words != printed.caption)

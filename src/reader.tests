@@ -159,16 +159,3 @@ pub fn check_rankings_level(printed: Printout, level: Level) {
     expect rows[dancer].has(partner) or printed.lists[dancer][0] == partner
   }
 }
-
-// The words of the printed tables, from left to right and top to bottom, without the blanks.
-pub fn printed_tables(printed: Str) -> Text {
-  lines = printed.lines()
-    .filter(line => ["  ", "Leaders", "Followers"].any(start => line.starts_with(start)))
-  lines.join(" ").replace(":", "").words().filter(word => word != "___").join(" ")
-}
-
-// The same, of a picture's texts. Its tables end at the next heading, which has several words.
-pub fn drawn_tables(texts: [Text]) -> Text {
-  rest = texts[texts.find("Leaders") else panic("expected a table")..]
-  rest[..rest.find_where(text => text.has(' ')) else rest.size].join(" ")
-}

@@ -3,8 +3,9 @@ import file_details
 import system
 import tasks
 import server/scenarios { CommandResult, read_file, run_command, write_file }
+import ./invent { Couples }
 import ./main { with_tool }
-import ./puzzle { Recipe }
+import ./puzzle { Kind, Recipe }
 import ./teacher { options_for, paths_on_disk, saved }
 
 // A puzzle or a class that's saved with one new name after another.
@@ -51,6 +52,18 @@ test "saving replaces both pictures and lists them, and doesn't print the key" w
     for name in [sheet, key] { expect saved("class/{name}").starts_with("<svg") }
 
     expect read_file("class/other.svg") == "old"
+  })
+}
+
+test "the same pictures are saved without --key, in a folder whose parent is made too"
+    with scenarios {
+  recipe = Recipe { kind: each(Kind.all), level: :medium, couples: Couples(each(4, 7)), seed: 7 }
+  with_tool(() => {
+    _ = run_command("{options_for(recipe)} --key --out with_key")
+    _ = run_command("{options_for(recipe)} --out class/week1")
+    for name in teacher.names_to_save(recipe, none, is_renamed: false) {
+      expect saved("class/week1/{name}") == saved("with_key/{name}")
+    }
   })
 }
 

@@ -1,7 +1,7 @@
 // Someone who has only a saved picture, and sees what's where on it. It calls none of the code that
 // draws, and refuses any element or attribute that it wouldn't know how to see.
 import ./dancers { Dancer }
-import ./printout { between, named, ordinals }
+import ./printout { between, in_row_order, named, ordinals }
 
 pub data Area { left: Int, top: Int, right: Int, bottom: Int }
 
@@ -377,19 +377,26 @@ fn is_crossed_by(name: Area, strike: Area) -> Bool {
     and name.top < strike.bottom
 }
 
-// The entries of the tables, by dancer. Each has to be in the column that's headed by its place.
+// The entries of the tables, by dancer. The rows have to be in their printed order, under their
+// side's title, and each entry has to be in the column that's headed by its place.
 pub fn Picture.tables(self, count: Int) -> List<List<Entry>> {
-  lists = @lists()[..count].sorted_by(list => list.owner)
-  expect lists.map(list => list.owner) == dancers.everyone(count)
+  titles = @marks.filter(mark => mark.words == "Leaders" or mark.words == "Followers")
+  expect titles.map(title => title.words) == ["Leaders", "Followers"]
+  lists = @lists()[..count].sorted_by(list => list.owner % 2)
+  expect lists.map(list => list.owner) == in_row_order(count)
   headings = @marks.filter(mark => ordinals.has(mark.words))
   for list in lists {
+    first = list.boxes[0]
+    expect titles.find_last_where(
+      title => title.area.left < first.left and title.area.top < first.top
+    ) == list.owner % 2
     for place, box in list.boxes {
       column = Area { ..box, top: 0 }
       expect headings.last_where(mark => column.contains(mark.area))?.words == ordinals[place]
     }
   }
 
-  lists.map(list => list.entries)
+  lists.sorted_by(list => list.owner).map(list => list.entries)
 }
 
 // One step of a key: its heading and reason as one line, and its lists with their owners.
