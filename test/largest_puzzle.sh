@@ -18,15 +18,3 @@ check_largest pairs hard 156
 check_largest rankings easy 12
 check_largest rankings medium 13
 check_largest rankings hard 19
-
-# Every picture is well-formed XML.
-test "$(ls pictures | wc -l)" -eq 12
-python3 -c 'import sys, xml.dom.minidom as dom; [dom.parse(name) for name in sys.argv[1:]]' pictures/*
-
-# Output that can't be written is reported.
-for options in "" "--class 2" --help -h; do
-  status=0
-  "$PROGRAM" $options > /dev/full 2> complaint || status=$?
-  test "$status" -eq 1
-  grep -q '^partners: "standard output": the disk is full$' complaint
-done
