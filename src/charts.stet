@@ -1,7 +1,8 @@
 // The parts that a sheet and its key have in common: the wish lists, and the line of couples.
 import ./dancers { Dancer, Side, side_of }
-import ./page {
-  Font, Frame, Page, color_of, column_step, column_width, content_width, faint, ink, margin, rule,
+import ./drawing {
+  Font, Frame, Drawing, color_of, column_step, column_width, content_width, faint, ink, margin,
+  rule,
 }
 import ./wishes { Arrangement }
 import ./wording
@@ -27,7 +28,7 @@ pub fn printed_cell(dancer: Dancer?) -> Cell {
 // Draws a wish list after its owner's name. The frame is that of the name, and sets each cell's
 // size. The names are `drop` below the middle.
 pub fn draw_list(
-  edit page: Page,
+  edit drawing: Drawing,
   frame: Frame,
   size: Int,
   owner: Dancer,
@@ -35,22 +36,22 @@ pub fn draw_list(
   drop: Int = 0,
 ) {
   baseline = frame.y + frame.height / 2 + size / 3 + drop
-  page.box(frame_at(frame, 0), color_of(side_of(owner)), "none")
+  drawing.box(frame_at(frame, 0), color_of(side_of(owner)), "none")
   label = Font { size, color: "white", weight: "bold", anchor: :middle }
-  draw_name(edit page, frame, 0, baseline, label, owner)
+  draw_name(edit drawing, frame, 0, baseline, label, owner)
   for place, cell in cells {
     box = frame_at(frame, place + 1)
-    page.box(box, cell.look.fill, cell.look.outline)
+    drawing.box(box, cell.look.fill, cell.look.outline)
     dancer = cell.dancer else continue
     font = Font { size, color: cell.look.color, weight: cell.look.weight, anchor: :middle }
-    draw_name(edit page, frame, place + 1, baseline, font, dancer)
+    draw_name(edit drawing, frame, place + 1, baseline, font, dancer)
     right = box.x + box.width
     if cell.look.is_struck {
-      page.line((box.x + 3, baseline + 2), (right - 3, baseline - size + 1), cell.look.color)
+      drawing.line((box.x + 3, baseline + 2), (right - 3, baseline - size + 1), cell.look.color)
     }
 
     if cell.step is some(index) {
-      page.text(box.x + 2, box.y + 9, Font { size: 9, color: red }, "{index + 1}")
+      drawing.text(box.x + 2, box.y + 9, Font { size: 9, color: red }, "{index + 1}")
     }
   }
 }
@@ -69,7 +70,7 @@ fn center_of(first: Frame, column: Int) -> Int { first.x + column * first.width 
 
 // Draws a name in the middle of a column, and clear of the edges of its box.
 fn draw_name(
-  edit page: Page,
+  edit drawing: Drawing,
   first: Frame,
   column: Int,
   baseline: Int,
@@ -77,7 +78,7 @@ fn draw_name(
   dancer: Dancer,
 ) {
   room = frame_at(first, column).width - 2
-  page.text_with_names(center_of(first, column), baseline, font, page.names.of(dancer), room)
+  drawing.text_with_names(center_of(first, column), baseline, font, drawing.names.of(dancer), room)
 }
 
 const row_height = 32
@@ -91,75 +92,87 @@ const below_rows = 6
 
 // Draws everyone's wish list. The two sides are next to each other if there's room. If they aren't,
 // and they have to end by `bottom`, their rows may be closer together, and no break parts them.
-pub fn draw_lists(edit page: Page, rows: [List<Cell>], bottom: Int? = none) {
+pub fn draw_lists(edit drawing: Drawing, rows: [List<Cell>], bottom: Int? = none) {
   if rows.size / 2 <= 6 {
-    top = page.y
-    draw_side(edit page, margin, column_width, row_height, :leaders, rows)
-    page.y = top
-    draw_side(edit page, margin + column_step, column_width, row_height, :followers, rows)
+    top = drawing.y
+    draw_side(edit drawing, margin, column_width, row_height, :leaders, rows)
+    drawing.y = top
+    draw_side(edit drawing, margin + column_step, column_width, row_height, :followers, rows)
   } else {
     height = match bottom {
-      some(end) => min(row_height, (end - page.y - 2 * (above_rows + below_rows)) / rows.size)
+      some(end) => min(row_height, (end - drawing.y - 2 * (above_rows + below_rows)) / rows.size)
       none => row_height
     }
 
-    draw_side(edit page, margin, content_width, height, :leaders, rows)
-    if bottom is none { page.allow_break() }
-    draw_side(edit page, margin, content_width, height, :followers, rows)
+    draw_side(edit drawing, margin, content_width, height, :leaders, rows)
+    if bottom is none { drawing.allow_break() }
+    draw_side(edit drawing, margin, content_width, height, :followers, rows)
   }
 }
 
-fn draw_side(edit page: Page, x: Int, width: Int, height: Int, side: Side, rows: [List<Cell>]) {
+fn draw_side(
+  edit drawing: Drawing,
+  x: Int,
+  width: Int,
+  height: Int,
+  side: Side,
+  rows: [List<Cell>],
+) {
   couples = rows.size / 2
   frame = Frame { x, y: 0, width: width / (couples + 1), height }
-  page.text(x, page.y + 26, Font { size: 16, color: color_of(side), weight: "bold" }, side.title)
+  drawing.text(
+    x,
+    drawing.y + 26,
+    Font { size: 16, color: color_of(side), weight: "bold" },
+    side.title,
+  )
   for place in 0..couples {
     font = Font { size: 11, color: faint, anchor: :middle }
-    page.text(center_of(frame, place + 1), page.y + 42, font, wording.ordinal(place))
+    drawing.text(center_of(frame, place + 1), drawing.y + 42, font, wording.ordinal(place))
   }
 
-  page.y += above_rows
+  drawing.y += above_rows
   has_numbers = rows.any(row => row.any(cell => cell.step is not none))
   drop = if has_numbers { room_for_numbers } else { 0 }
   for dancer in side.members(rows.size) {
-    draw_list(edit page, Frame { ..frame, y: page.y }, 14, dancer, rows[dancer], drop)
-    page.y += frame.height
+    draw_list(edit drawing, Frame { ..frame, y: drawing.y }, 14, dancer, rows[dancer], drop)
+    drawing.y += frame.height
   }
 
-  page.y += below_rows
+  drawing.y += below_rows
 }
 
 // Draws a couple for each leader. If the partners aren't given, there's a line to write each one
 // on.
-pub fn draw_couples(edit page: Page, count: Size, partners: Arrangement?) {
+pub fn draw_couples(edit drawing: Drawing, count: Size, partners: Arrangement?) {
   leaders = Side.leaders.members(count)
   per_line = leaders.size.ceil_div(leaders.size.ceil_div(7))
   width = content_width / per_line
   reach = width / 2 - 4  // How far a couple's names may go from its middle.
   for index, leader in leaders {
     x = margin + index % per_line * width + width / 2
-    top = page.y + index / per_line * 104
-    page.dancing_couple(x, top, index)
-    first_half = "{page.names.of(leader)} &"
-    page.text_with_names(x + 4, top + 90, Font { size: 14, anchor: :end }, first_half, reach + 4)
+    top = drawing.y + index / per_line * 104
+    drawing.dancing_couple(x, top, index)
+    first_half = "{drawing.names.of(leader)} &"
+    drawing.text_with_names(x + 4, top + 90, Font { size: 14, anchor: :end }, first_half, reach + 4)
     if partners is some(known) {
-      page.text_with_names(
+      drawing.text_with_names(
         x + 8,
         top + 90,
         Font { size: 14 },
-        page.names.of(known[leader]),
+        drawing.names.of(known[leader]),
         reach - 8,
       )
     } else {
-      page.line((x + 8, top + 92), (x + 50, top + 92), ink)
+      drawing.line((x + 8, top + 92), (x + 50, top + 92), ink)
     }
   }
 
-  page.y += leaders.size.ceil_div(per_line) * 104
+  drawing.y += leaders.size.ceil_div(per_line) * 104
 }
 
 // Draws an empty square for each possible pair, for the reader to cross out.
-pub fn draw_scratch_grid(edit page: Page, count: Size) {
+pub fn draw_scratch_grid(edit drawing: Drawing, count: Size) {
   width = min(64, content_width / (count / 2 + 1))
   frame = Frame {
     x: margin + (content_width - width * (count / 2 + 1)) / 2,
@@ -170,17 +183,17 @@ pub fn draw_scratch_grid(edit page: Page, count: Size) {
 
   for column, follower in Side.followers.members(count) {
     font = Font { size: 14, color: color_of(:followers), weight: "bold", anchor: :middle }
-    draw_name(edit page, frame, column + 1, page.y + 14, font, follower)
+    draw_name(edit drawing, frame, column + 1, drawing.y + 14, font, follower)
   }
 
-  page.y += 21
+  drawing.y += 21
   for leader in Side.leaders.members(count) {
     font = Font { size: 14, color: color_of(:leaders), weight: "bold", anchor: :middle }
-    draw_name(edit page, frame, 0, page.y + 22, font, leader)
+    draw_name(edit drawing, frame, 0, drawing.y + 22, font, leader)
     for column in 1..=count / 2 {
-      page.box(frame_at(Frame { ..frame, y: page.y }, column), "white", rule)
+      drawing.box(frame_at(Frame { ..frame, y: drawing.y }, column), "white", rule)
     }
 
-    page.y += frame.height
+    drawing.y += frame.height
   }
 }

@@ -27,7 +27,7 @@ fn check_printed_class(first: Recipe, size: Int) {
   for index, single in singles {
     heading = "sheet {index + 1})\nName: ____________________"
     sheets.push(single.printed.sheet.replace("seed {single.seed})", heading))
-    entries.add("Sheet {index + 1} (seed {single.seed}): {single.printed.answer_to_mark()}\n")
+    entries.add("Sheet {index + 1} (seed {single.seed}): {single.printed.answer()}\n")
   }
 
   (stdout, stderr) = (sheets.join("\n"), "First seed {first.seed}\n{copying_warnings(singles)}")

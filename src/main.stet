@@ -4,12 +4,12 @@ import io
 import ./class_files
 import ./class_set { Assignment, ClassSize }
 import ./invent { Couples, Level }
-import ./key_picture
+import ./key_drawing
 import ./naming { Names }
 import ./plain_text
 import ./puzzle { Kind, Puzzle, Recipe }
 import ./saving { File, save_together }
-import ./sheet_picture
+import ./sheet_drawing
 
 // Saving files one at a time could leave a new sheet beside an old key.
 claim never uses files except [save_together]
@@ -74,8 +74,8 @@ fn run_single(options: Options, recipe: Recipe, names: Names) {
 // The files are named for the recipe, so that one puzzle never replaces another, and one with the
 // usual names never replaces one with new names.
 fn stem_for(recipe: Recipe, names: Names, details: Str = "") -> Text {
-  mark = if names.has_new_one() { "-renamed" } else { "" }
-  "{recipe.kind.name}-{recipe.level.name}-{recipe.couples}-seed{recipe.seed}{details}{mark}"
+  ending = if names.has_new_one() { "-renamed" } else { "" }
+  "{recipe.kind.name}-{recipe.level.name}-{recipe.couples}-seed{recipe.seed}{details}{ending}"
 }
 
 fn save_class(folder: Path, first: Recipe, class: [Assignment], names: Names) {
@@ -91,8 +91,8 @@ fn save_class(folder: Path, first: Recipe, class: [Assignment], names: Names) {
 fn save_pictures(folder: Path, recipe: Recipe, made: Puzzle, names: Names) {
   stem = stem_for(recipe, names)
   files = [
-    File { name: "{stem}.svg", contents: sheet_picture.draw(recipe, made.sheet(), names) },
-    File { name: "{stem}-key.svg", contents: key_picture.draw(recipe, made, names) },
+    File { name: "{stem}.svg", contents: sheet_drawing.make(recipe, made.sheet(), names).svg() },
+    File { name: "{stem}-key.svg", contents: key_drawing.make(recipe, made, names).svg() },
   ]
   save_together(folder, files, name => io.print_error("Saved {name}"))
 }

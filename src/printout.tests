@@ -67,7 +67,7 @@ pub fn Printout.names_in_blanks(self) -> List<(Text, List<Text>)> {
 }
 
 // What a marker needs: the couples, or else the names that go in each list's blanks.
-pub fn Printout.answer_to_mark(self) -> Text {
+pub fn Printout.answer(self) -> Text {
   if not @has_blanks() { return @couples }
   @names_in_blanks().map(((owner, names)) => "{owner}: {names.join(", ")}").join("; ")
 }

@@ -33,8 +33,8 @@ pub fn entries_ending(rest: Str) -> Text {
 }
 
 fn changes_in(entries: Str) -> Map<Text, Text> {
-  sides = entries.split(',').map(entry => entry.split('=').list())
-  Map.of(sides, words => (Text(words[0]), Text(words[1])))
+  pairs = entries.split(',').map(entry => entry.split('=').list())
+  Map.of(pairs, words => (Text(words[0]), Text(words[1])))
 }
 
 // Changes whole words, all at once.

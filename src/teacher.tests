@@ -62,7 +62,7 @@ pub fn one_at_a_time(first: Recipe, size: Int) -> List<Single> {
   var singles = List<Single>(), answers = Set<Text>(), seed = first.seed
   while singles.size < size {
     printed = printout_for(Recipe { ..first, seed })
-    answers.add(printed.answer_to_mark())
+    answers.add(printed.answer())
     if answers.size > singles.size { singles.push(Single { seed, printed }) }
     seed = seed.checked_add(1) else 0
   }

@@ -39,8 +39,8 @@ pub fn class_caption(first: Recipe, size: Int, names: Names) -> Text {
 
 // It says that there are new names, but not which, since that would show the old ones.
 fn caption_with(recipe: Recipe, details: Str, names: Names) -> Text {
-  mark = if names.has_new_one() { ", renamed" } else { "" }
-  "{recipe.kind.name}, {recipe.level.name}, {recipe.couples} couples, {details}{mark}"
+  ending = if names.has_new_one() { ", renamed" } else { "" }
+  "{recipe.kind.name}, {recipe.level.name}, {recipe.couples} couples, {details}{ending}"
 }
 
 // A place in a list, counted from 0. No list is long enough to need "21st".

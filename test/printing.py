@@ -1,6 +1,6 @@
 #!/usr/bin/env python3
 # Prints class sets to PDF with Chromium, whose headers and footers are on as usual, and reads each
-# side back. It has to have just the words of one SVG page: no address, and so no seed on a sheet.
+# page back. It has to have just the words of one SVG page: no address, and so no seed on a sheet.
 import html, os, pathlib, re, shutil, subprocess, sys, zlib
 
 CHROMIUM = shutil.which("chromium") or shutil.which("chromium-browser")
@@ -18,8 +18,8 @@ def print_to_pdf(path, paper, rules):
     return pathlib.Path(f"{copy}.pdf").read_bytes()
 
 
-def sides_of(pdf):
-    """Each side's width and letters. This knows only the PDF that Chromium writes."""
+def printed_pages(pdf):
+    """Each printed page's width and letters. This knows only the PDF that Chromium writes."""
     objects = dict(re.findall(r"(?s)\n(\d+) 0 obj\n(.*?)\nendobj", pdf.decode("latin-1")))
 
     def stream(key, owner):
@@ -35,15 +35,15 @@ def sides_of(pdf):
                 letters[int(first, 16) + step] = text[:-1] + chr(ord(text[-1]) + step)
         return letters
 
-    for side in (body for body in objects.values() if body.startswith("<</Type /Page\n")):
+    for page in (body for body in objects.values() if body.startswith("<</Type /Page\n")):
         fonts = {name: letters_of(objects[number])
-                 for name, number in re.findall(r"/(F\d+) (\d+) 0 R", side)}
+                 for name, number in re.findall(r"/(F\d+) (\d+) 0 R", page)}
         text = ""
-        for name, glyphs in re.findall(r"/(F\d+) [\d.]+ Tf|<(\w+)> Tj", stream("Contents", side)):
+        for name, glyphs in re.findall(r"/(F\d+) [\d.]+ Tf|<(\w+)> Tj", stream("Contents", page)):
             if name:
                 font = fonts[name]
             text += "".join(font[int(glyph, 16)] for glyph in re.findall("....", glyphs))
-        yield float(re.search(r"/MediaBox \[0 0 ([\d.]+)", side)[1]), text
+        yield float(re.search(r"/MediaBox \[0 0 ([\d.]+)", page)[1]), text
 
 
 def unspaced(text):
@@ -52,9 +52,9 @@ def unspaced(text):
 
 def check(path, paper, rules=""):
     pages = re.findall(r"(?s)<svg .*?</svg>", path.read_text())
-    sides = list(sides_of(print_to_pdf(path, paper, rules)))
-    assert len(sides) == len(pages) > 0, (path, paper, len(sides), len(pages))
-    for page, (width, printed) in zip(pages, sides):
+    printout = list(printed_pages(print_to_pdf(path, paper, rules)))
+    assert len(printout) == len(pages) > 0, (path, paper, len(printout), len(pages))
+    for page, (width, printed) in zip(pages, printout):
         drawn = html.unescape("".join(re.findall(r">([^<]*)</text>", page)))
         assert abs(width - PAPER_WIDTHS[paper]) < 1, (paper, width)
         assert unspaced(printed) == unspaced(drawn), (path, paper, printed, drawn)

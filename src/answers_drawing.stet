@@ -1,7 +1,7 @@
-// A class's marking list, drawn for paper.
+// Draws a class's marking list.
 import ./class_set { Assignment }
 import ./naming { Names }
-import ./page { Font, Page, content_width, margin }
+import ./drawing as page { Font, Drawing, content_width, margin }
 import ./puzzle { Recipe }
 import ./wording
 
@@ -12,27 +12,27 @@ const entry_letters = 92
 // How far in an entry's later lines begin.
 const indent = 12
 
-pub fn drawing(first: Recipe, class: [Assignment], names: Names) -> Page {
-  var page = Page(wording.class_caption(first, class.size, names), names)
-  page.heading("Answers")
+pub fn make(first: Recipe, class: [Assignment], names: Names) -> Drawing {
+  var drawing = Drawing(wording.class_caption(first, class.size, names), names)
+  drawing.heading("Answers")
   for index, assignment in class {
-    if index > 0 { page.allow_break() }
+    if index > 0 { drawing.allow_break() }
     for row, line in entry_lines(assignment, names) {
       inset = if row == 0 { 0 } else { indent }
-      page.text_with_names(
+      drawing.text_with_names(
         margin + inset,
-        page.y + 15,
+        drawing.y + 15,
         Font { size: 14 },
         line,
         content_width - inset,
       )
-      page.y += 19
+      drawing.y += 19
     }
 
-    page.y += 6
+    drawing.y += 6
   }
 
-  page
+  drawing
 }
 
 // A line ends only after a whole couple, or a whole list's names.

@@ -1,12 +1,12 @@
-// An SVG page that's filled from top to bottom, and the marks that go on it.
+// A drawing that's filled from top to bottom, and the marks that go on it.
 import markup
 import ./dancers { Side }
 import ./naming { Names }
 import ./wording
 
-const page_width = 800
+const full_width = 800
 pub const margin = 40
-pub const content_width = page_width - 2 * margin
+pub const content_width = full_width - 2 * margin
 
 // Where there are two columns, this is the width of each, and how far the second is from the first.
 pub const column_width = 350
@@ -30,31 +30,31 @@ pub type Anchor = start | middle | end
 
 pub data Font { size: Int, color: Text = ink, weight: Text = "normal", anchor: Anchor = :start }
 
-// Marks that have to stay on one side of the paper, and the heights that they lie between.
+// Marks that have to stay on one page, and the heights that they lie between.
 pub data Block { top: Int, bottom: Int, marks: List<Html> }
 
 // `marks` has what's been drawn since the last of the `finished` blocks. The next part begins at
-// `y`. The dancers on the page go by `names`.
-pub type Page {
+// `y`. The dancers in the drawing go by `names`.
+pub type Drawing {
   finished: List<Block> = [],
   marks: List<Html>,
   pub y: Int,
   pub readonly names: Names,
 }
 
-// Begins a page with the title, and a line below it.
-pub fn Page.new(subtitle: Str, names: Names) -> Page {
+// Begins a drawing with the title, and a line below it.
+pub fn Drawing.new(subtitle: Str, names: Names) -> Drawing {
   heading: Html = """
     <text x="{margin}" y="66" font-family="Georgia, 'Liberation Serif', serif" font-size="34" font-style="italic" fill="{ink}">{wording.title}</text>
     """
-  var page = Page { marks: [heading], y: 116, names }
-  page.text(margin, 92, Font { size: 14, color: faint }, subtitle)
-  page.line((margin, 104), (margin + content_width, 104), ink)
-  page
+  var drawing = Drawing { marks: [heading], y: 116, names }
+  drawing.text(margin, 92, Font { size: 14, color: faint }, subtitle)
+  drawing.line((margin, 104), (margin + content_width, 104), ink)
+  drawing
 }
 
 // On paper, a new page may begin here. All that's been drawn has to lie above `y`.
-pub fn Page.allow_break(edit self) {
+pub fn Drawing.allow_break(edit self) {
   claim @blocks().flat_map(block => block.marks)
     == (old self).blocks().flat_map(block => block.marks)
 
@@ -62,19 +62,26 @@ pub fn Page.allow_break(edit self) {
   @marks = []
 }
 
-fn Page.open_block(self) -> Block {
+fn Drawing.open_block(self) -> Block {
   Block { top: @finished.last()?.bottom else margin, bottom: @y, marks: @marks }
 }
 
-pub fn Page.blocks(self) -> List<Block> { @finished + [@open_block()] }
+pub fn Drawing.blocks(self) -> List<Block> { @finished + [@open_block()] }
 
-pub fn Page.text(edit self, x: Int, baseline: Int, font: Font, words: Str) {
+pub fn Drawing.text(edit self, x: Int, baseline: Int, font: Font, words: Str) {
   @marks.push(text_mark(x, baseline, font, words))
 }
 
 // Draws text that names dancers. The layout has room for the usual names, but a new one may be much
 // wider, so text that has one is narrowed if it could take up more than `room`.
-pub fn Page.text_with_names(edit self, x: Int, baseline: Int, font: Font, words: Str, room: Int) {
+pub fn Drawing.text_with_names(
+  edit self,
+  x: Int,
+  baseline: Int,
+  font: Font,
+  words: Str,
+  room: Int,
+) {
   percent = percent_that_fits(font, words, room)
   if percent >= 100 or not @names.has_new_one_in(words) {
     @text(x, baseline, font, words)
@@ -117,7 +124,7 @@ pub fn text_mark(x: Int, baseline: Int, font: Font, words: Str) -> Html {
     """
 }
 
-pub fn Page.line(edit self, from: (Int, Int), to: (Int, Int), color: Str) {
+pub fn Drawing.line(edit self, from: (Int, Int), to: (Int, Int), color: Str) {
   @marks.push("""
     <line x1="{from.0}" y1="{from.1}" x2="{to.0}" y2="{to.1}" stroke="{color}" stroke-width="1.2"/>
     """)
@@ -125,7 +132,7 @@ pub fn Page.line(edit self, from: (Int, Int), to: (Int, Int), color: Str) {
 
 pub data Frame { x: Int, y: Int, width: Int, height: Int }
 
-pub fn Page.box(edit self, frame: Frame, fill: Str, outline: Str) {
+pub fn Drawing.box(edit self, frame: Frame, fill: Str, outline: Str) {
   @marks.push("""
     <rect x="{frame.x}" y="{frame.y}" width="{frame.width}" height="{frame.height}" rx="3" fill="{fill}" stroke="{outline}"/>
     """)
@@ -169,30 +176,30 @@ const poses: List<(Figure, Figure)> = [
 ]
 
 // Draws a dancing couple, centered on `x`. Couples with neighboring numbers get different poses.
-pub fn Page.dancing_couple(edit self, x: Int, top: Int, number: Size) {
+pub fn Drawing.dancing_couple(edit self, x: Int, top: Int, number: Size) {
   (leader, follower) = poses[number % poses.size]
   @figure(x - 40, top, leader, color_of(:leaders))
   @figure(x - 40, top, follower, color_of(:followers))
 }
 
-fn Page.figure(edit self, left: Int, top: Int, figure: Figure, color: Str) {
+fn Drawing.figure(edit self, left: Int, top: Int, figure: Figure, color: Str) {
   @marks.push("""
     <g transform="translate({left} {top})"><circle cx="{figure.head.0}" cy="{figure.head.1}" r="6" fill="{color}"/><path d="{figure.limbs}" fill="none" stroke="{color}" stroke-width="4" stroke-linecap="round" stroke-linejoin="round"/></g>
     """)
 }
 
 // Draws a line for the reader's name, beside the title.
-pub fn Page.name_line(edit self) {
+pub fn Drawing.name_line(edit self) {
   @text(520, 66, Font { size: 14, anchor: :end }, "Name:")
   @line((526, 68), (margin + content_width, 68), ink)
 }
 
-pub fn Page.heading(edit self, words: Str) {
+pub fn Drawing.heading(edit self, words: Str) {
   @text(margin, @y + 28, Font { size: 16, weight: "bold" }, words)
   @y += 38
 }
 
-pub fn Page.paragraph(edit self, words: Str) {
+pub fn Drawing.paragraph(edit self, words: Str) {
   for line in wording.wrap(words, paragraph_letters) {
     @text(margin, @y + 15, Font { size: 14 }, line)
     @y += 19
@@ -201,16 +208,16 @@ pub fn Page.paragraph(edit self, words: Str) {
   @y += 6
 }
 
-// The page is as tall as what's on it.
-pub fn Page.svg(self) -> Text {
+// All of the drawing as one picture, which is as tall as it needs to be.
+pub fn Drawing.svg(self) -> Text {
   source_of(picture(@y + margin, @blocks().flat_map(block => block.marks)))
 }
 
 pub fn picture(height: Int, marks: [Html]) -> Html {
   """
-    <svg xmlns="http://www.w3.org/2000/svg" width="{page_width}" height="{height}" viewBox="0 0 {page_width} {height}" font-family="Helvetica, Arial, 'Liberation Sans', sans-serif">
+    <svg xmlns="http://www.w3.org/2000/svg" width="{full_width}" height="{height}" viewBox="0 0 {full_width} {height}" font-family="Helvetica, Arial, 'Liberation Sans', sans-serif">
     <title>{wording.title}</title>
-    <rect width="{page_width}" height="{height}" fill="white"/>
+    <rect width="{full_width}" height="{height}" fill="white"/>
     {marks}
     </svg>
     """

@@ -10,7 +10,7 @@ fn sample(kind: Kind, level: Level) -> (Recipe, Puzzle) {
 
 test "the picture has every step in order, in the words of the printed key" {
   (recipe, made) = sample(each(Kind.all), each(Level.all))
-  var rest = viewer.texts_in(draw(recipe, made, usual)).join(" ")
+  var rest = viewer.texts_in(make(recipe, made, usual).svg()).join(" ")
   for couple in wording.couples(made.partners(), usual) { expect rest.contains(couple) }
   for index, explanation in wording.explanations(made, usual) {
     names = excerpts(made, index).flat_map(excerpt => {

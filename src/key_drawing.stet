@@ -1,9 +1,11 @@
-// The key, as SVG: the answer, and then a card for each step. A card has the reason, and the two
+// Draws the key: the answer, and then a card for each step. A card has the reason, and the two
 // lists that it speaks of, as they stand at that step.
 import ./charts { Cell, Look }
 import ./dancers { Dancer, everyone }
 import ./naming { Names }
-import ./page { Font, Frame, Page, column_letters, column_step, column_width, margin, rule }
+import ./drawing as page {
+  Font, Frame, Drawing, column_letters, column_step, column_width, margin, rule,
+}
 import ./pairs
 import ./puzzle { Puzzle, Recipe }
 import ./rankings
@@ -12,45 +14,47 @@ import ./wording { Explanation }
 // A dancer's list on a card.
 type Excerpt { owner: Dancer, cells: List<Cell> }
 
-pub fn draw(recipe: Recipe, made: Puzzle, names: Names) -> Text {
-  drawing(recipe, made, names).svg()
-}
-
-pub fn drawing(recipe: Recipe, made: Puzzle, names: Names) -> Page {
-  var page = Page("Key · {wording.caption(recipe, names)}", names)
+pub fn make(recipe: Recipe, made: Puzzle, names: Names) -> Drawing {
+  var drawing = Drawing("Key · {wording.caption(recipe, names)}", names)
   count = made.wishes().count()
-  page.heading("The couples")
-  charts.draw_couples(edit page, count, made.partners())
-  page.allow_break()
-  charts.draw_lists(edit page, everyone(count).map(owner => final_cells(made, owner)))
-  page.allow_break()
-  page.paragraph(wording.legend(recipe.kind))
+  drawing.heading("The couples")
+  charts.draw_couples(edit drawing, count, made.partners())
+  drawing.allow_break()
+  charts.draw_lists(edit drawing, everyone(count).map(owner => final_cells(made, owner)))
+  drawing.allow_break()
+  drawing.paragraph(wording.legend(recipe.kind))
   explanations = wording.explanations(made, names)
   for first in 0..explanations.size by 2 {
-    page.allow_break()
-    var bottom = page.y
+    drawing.allow_break()
+    var bottom = drawing.y
     for index in first..min(first + 2, explanations.size) {
-      bottom = max(bottom, draw_card(edit page, index, explanations[index], excerpts(made, index)))
+      bottom =
+        max(bottom, draw_card(edit drawing, index, explanations[index], excerpts(made, index)))
     }
 
-    page.y = bottom
+    drawing.y = bottom
   }
 
-  page
+  drawing
 }
 
 // Draws a card in the left or the right column, and returns where it ends.
-fn draw_card(edit page: Page, index: Size, explanation: Explanation, lists: [Excerpt]) -> Int {
+fn draw_card(
+  edit drawing: Drawing,
+  index: Size,
+  explanation: Explanation,
+  lists: [Excerpt],
+) -> Int {
   x = margin + index % 2 * column_step
-  page.line((x, page.y + 6), (x + column_width, page.y + 6), rule)
-  var y = page.y + 25
-  page.text(x, y, Font { size: 14, weight: "bold" }, "{index + 1}. {explanation.verdict}")
+  drawing.line((x, drawing.y + 6), (x + column_width, drawing.y + 6), rule)
+  var y = drawing.y + 25
+  drawing.text(x, y, Font { size: 14, weight: "bold" }, "{index + 1}. {explanation.verdict}")
   y += 7
   for excerpt in lists {
     width = min(44, column_width / (excerpt.cells.size + 1))
     size = min(11, width * 2 / 5 - 1)
     charts.draw_list(
-      edit page,
+      edit drawing,
       Frame { x, y, width, height: 20 },
       size,
       excerpt.owner,
@@ -61,7 +65,7 @@ fn draw_card(edit page: Page, index: Size, explanation: Explanation, lists: [Exc
 
   for line in wording.wrap(explanation.reason, column_letters) {
     y += 15
-    page.text_with_names(x, y, Font { size: 12 }, line, column_width)
+    drawing.text_with_names(x, y, Font { size: 12 }, line, column_width)
   }
 
   y + 6
