@@ -1,8 +1,10 @@
 // Draws a class's marking list.
 import ./class_set { Assignment }
 import ./naming { Names }
-import ./drawing as page { Font, Drawing, content_width, margin }
+import ./drawing { Drawing }
 import ./puzzle { Recipe }
+import ./style { content_width, margin }
+import ./svg { Font }
 import ./wording
 
 // Names and digits are wider than a paragraph's letters. There's still room for the 30th entry at

@@ -1,9 +1,8 @@
 // The parts that a sheet and its key have in common: the wish lists, and the line of couples.
 import ./dancers { Dancer, Side, side_of }
-import ./drawing {
-  Font, Frame, Drawing, color_of, column_step, column_width, content_width, faint, ink, margin,
-  rule,
-}
+import ./drawing { Drawing }
+import ./style { color_of, column_step, column_width, content_width, faint, ink, margin, rule }
+import ./svg { Font, Frame }
 import ./wishes { Arrangement }
 import ./wording
 

@@ -1,34 +1,9 @@
 // A drawing that's filled from top to bottom, and the marks that go on it.
 import markup
-import ./dancers { Side }
 import ./naming { Names }
+import ./style { color_of, content_width, faint, ink, margin, paragraph_letters }
+import ./svg { Font, Frame }
 import ./wording
-
-const full_width = 800
-pub const margin = 40
-pub const content_width = full_width - 2 * margin
-
-// Where there are two columns, this is the width of each, and how far the second is from the first.
-pub const column_width = 350
-pub const column_step = content_width - column_width
-
-// The most letters on a line of a paragraph, and of a column's smaller text. They leave room for
-// DejaVu Sans, which often stands in for Helvetica and Arial, and is much wider.
-const paragraph_letters = 96
-pub const column_letters = 50
-
-pub const ink = "#26222b"
-pub const faint = "#736d7a"
-pub const rule = "#c9c4ce"
-
-pub table color_of(side: Side) -> Str {
-  :leaders   => "#14666b"
-  :followers => "#8a3169"
-}
-
-pub type Anchor = start | middle | end
-
-pub data Font { size: Int, color: Text = ink, weight: Text = "normal", anchor: Anchor = :start }
 
 // Marks that have to stay on one page, and the heights that they lie between.
 pub data Block { top: Int, bottom: Int, marks: List<Html> }
@@ -44,10 +19,7 @@ pub type Drawing {
 
 // Begins a drawing with the title, and a line below it.
 pub fn Drawing.new(subtitle: Str, names: Names) -> Drawing {
-  heading: Html = """
-    <text x="{margin}" y="66" font-family="Georgia, 'Liberation Serif', serif" font-size="34" font-style="italic" fill="{ink}">{wording.title}</text>
-    """
-  var drawing = Drawing { marks: [heading], y: 116, names }
+  var drawing = Drawing { marks: [svg.title(margin, 66, wording.title)], y: 116, names }
   drawing.text(margin, 92, Font { size: 14, color: faint }, subtitle)
   drawing.line((margin, 104), (margin + content_width, 104), ink)
   drawing
@@ -68,8 +40,10 @@ fn Drawing.open_block(self) -> Block {
 
 pub fn Drawing.blocks(self) -> List<Block> { @finished + [@open_block()] }
 
+pub fn Drawing.add(edit self, take mark: Html) { @marks.push(mark) }
+
 pub fn Drawing.text(edit self, x: Int, baseline: Int, font: Font, words: Str) {
-  @marks.push(text_mark(x, baseline, font, words))
+  @add(svg.text(x, baseline, font, words))
 }
 
 // Draws text that names dancers. The layout has room for the usual names, but a new one may be much
@@ -88,11 +62,7 @@ pub fn Drawing.text_with_names(
     return
   }
 
-  // The shift keeps the text anchored at `x`.
-  (scale, shift) = (F64(percent) / 100.0, F64(x * (100 - percent)) / 100.0)
-  @marks.push("""
-    <g transform="matrix({scale} 0 0 1 {shift} 0)">{text_mark(x, baseline, font, words)}</g>
-    """)
+  @add(svg.narrowed(svg.text(x, baseline, font, words), x, percent))
 }
 
 fn percent_that_fits(font: Font, words: Str, room: Int) -> Int {
@@ -118,24 +88,12 @@ fn greatest_width(letter: Char, is_bold: Bool) -> Int {
   if is_bold { bold } else { normal }
 }
 
-pub fn text_mark(x: Int, baseline: Int, font: Font, words: Str) -> Html {
-  """
-    <text x="{x}" y="{baseline}" font-size="{font.size}" font-weight="{font.weight}" text-anchor="{font.anchor.name}" fill="{font.color}">{words}</text>
-    """
-}
-
 pub fn Drawing.line(edit self, from: (Int, Int), to: (Int, Int), color: Str) {
-  @marks.push("""
-    <line x1="{from.0}" y1="{from.1}" x2="{to.0}" y2="{to.1}" stroke="{color}" stroke-width="1.2"/>
-    """)
+  @add(svg.line(from, to, color))
 }
-
-pub data Frame { x: Int, y: Int, width: Int, height: Int }
 
 pub fn Drawing.box(edit self, frame: Frame, fill: Str, outline: Str) {
-  @marks.push("""
-    <rect x="{frame.x}" y="{frame.y}" width="{frame.width}" height="{frame.height}" rx="3" fill="{fill}" stroke="{outline}"/>
-    """)
+  @add(svg.box(frame, fill, outline))
 }
 
 // A stick figure, in a picture of a couple that's 80 wide and 68 high.
@@ -210,18 +168,5 @@ pub fn Drawing.paragraph(edit self, words: Str) {
 
 // All of the drawing as one picture, which is as tall as it needs to be.
 pub fn Drawing.svg(self) -> Text {
-  source_of(picture(@y + margin, @blocks().flat_map(block => block.marks)))
+  svg.source_of(svg.picture(@y + margin, @blocks().flat_map(block => block.marks)))
 }
-
-pub fn picture(height: Int, marks: [Html]) -> Html {
-  """
-    <svg xmlns="http://www.w3.org/2000/svg" width="{full_width}" height="{height}" viewBox="0 0 {full_width} {height}" font-family="Helvetica, Arial, 'Liberation Sans', sans-serif">
-    <title>{wording.title}</title>
-    <rect width="{full_width}" height="{height}" fill="white"/>
-    {marks}
-    </svg>
-    """
-}
-
-// Puts each element on a line of its own.
-pub fn source_of(document: Html) -> Text { document.text().replace("><", ">\n<") + "\n" }

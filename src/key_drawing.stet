@@ -3,12 +3,12 @@
 import ./charts { Cell, Look }
 import ./dancers { Dancer, everyone }
 import ./naming { Names }
-import ./drawing as page {
-  Font, Frame, Drawing, column_letters, column_step, column_width, margin, rule,
-}
+import ./drawing { Drawing }
 import ./pairs
 import ./puzzle { Puzzle, Recipe }
 import ./rankings
+import ./style { column_letters, column_step, column_width, margin, rule }
+import ./svg { Font, Frame }
 import ./wording { Explanation }
 
 // A dancer's list on a card.

@@ -1,6 +1,8 @@
 // Splits a drawing into pages that each fit on Letter or A4, and binds pages into a web page.
 import markup
-import ./drawing { Block, Drawing, Font, content_width, faint, margin }
+import ./drawing { Block, Drawing }
+import ./style { content_width, faint, margin }
+import ./svg { Font }
 
 // At the full width of the paper, Letter has room for a height of 1035, and A4 for 1131.
 const height = 1030
@@ -9,17 +11,14 @@ const height = 1030
 pub const bottom = 970
 
 // Each page is a picture, with a label such as "Sheet 3, page 1 of 2".
-pub fn pages_of(whole: Drawing, owner: Str) -> List<Html> {
-  pages = split(whole.blocks(), bottom - margin)
+pub fn pages_of(drawing: Drawing, owner: Str) -> List<Html> {
+  pages = split(drawing.blocks(), bottom - margin)
   List.filled_by(pages.size, index => {
     font = Font { size: 14, color: faint, anchor: :end }
     words = "{owner}, page {index + 1} of {pages.size}"
-    label = drawing.text_mark(margin + content_width, height - margin, font, words)
+    label = svg.text(margin + content_width, height - margin, font, words)
     marks = pages[index].flat_map(block => block.marks)
-    moved: Html = """
-      <g transform="translate(0 {margin - pages[index][0].top})">{marks}</g>
-      """
-    drawing.picture(height, [moved, label])
+    svg.picture(height, [svg.moved(marks, 0, margin - pages[index][0].top), label])
   })
 }
 
@@ -46,13 +45,13 @@ fn split(blocks: [Block], room: Int) -> List<List<Block>> {
   pages
 }
 
-const style: Html = embed "paper_style.html"
+const css: Html = embed "paper_style.html"
 
 pub fn web_page(title: Str, pages: [Html]) -> Text {
-  drawing.source_of("""
+  svg.source_of("""
     <!doctype html>
     <html lang="en">
-    <head><meta charset="utf-8"><title>{title}</title>{style}</head>
+    <head><meta charset="utf-8"><title>{title}</title>{css}</head>
     <body>{pages}</body>
     </html>
     """)
