@@ -1,7 +1,7 @@
 // Draws a class's marking list.
 import ./class_set { Assignment }
-import ./naming { Names }
 import ./drawing { Drawing }
+import ./naming { Names }
 import ./puzzle { Recipe }
 import ./style { content_width, margin }
 import ./svg { Font }

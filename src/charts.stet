@@ -1,6 +1,7 @@
 // The parts that a sheet and its key have in common: the wish lists, and the line of couples.
 import ./dancers { Dancer, Side, side_of }
 import ./drawing { Drawing }
+import ./stick_figures
 import ./style { color_of, column_step, column_width, content_width, faint, ink, margin, rule }
 import ./svg { Font, Frame }
 import ./wishes { Arrangement }
@@ -151,7 +152,7 @@ pub fn draw_couples(edit drawing: Drawing, count: Size, partners: Arrangement?) 
   for index, leader in leaders {
     x = margin + index % per_line * width + width / 2
     top = drawing.y + index / per_line * 104
-    drawing.dancing_couple(x, top, index)
+    stick_figures.draw_couple(edit drawing, x, top, index)
     first_half = "{drawing.names.of(leader)} &"
     drawing.text_with_names(x + 4, top + 90, Font { size: 14, anchor: :end }, first_half, reach + 4)
     if partners is some(known) {

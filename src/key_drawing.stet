@@ -2,8 +2,8 @@
 // lists that it speaks of, as they stand at that step.
 import ./charts { Cell, Look }
 import ./dancers { Dancer, everyone }
-import ./naming { Names }
 import ./drawing { Drawing }
+import ./naming { Names }
 import ./pairs
 import ./puzzle { Puzzle, Recipe }
 import ./rankings

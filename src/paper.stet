@@ -18,7 +18,7 @@ pub fn pages_of(drawing: Drawing, owner: Str) -> List<Html> {
     words = "{owner}, page {index + 1} of {pages.size}"
     label = svg.text(margin + content_width, height - margin, font, words)
     marks = pages[index].flat_map(block => block.marks)
-    svg.picture(height, [svg.moved(marks, 0, margin - pages[index][0].top), label])
+    svg.picture(height, [svg.moved_down(marks, margin - pages[index][0].top), label])
   })
 }
 

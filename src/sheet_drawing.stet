@@ -1,9 +1,11 @@
 // Draws the sheet that's handed to the reader.
 import ./charts
-import ./naming { Names }
 import ./drawing { Drawing }
+import ./naming { Names }
 import ./paper
 import ./puzzle { Kind, Recipe, Sheet }
+import ./style { content_width, ink, margin }
+import ./svg { Font }
 import ./wording
 
 pub fn make(recipe: Recipe, given: Sheet, names: Names) -> Drawing {
@@ -15,9 +17,15 @@ pub fn make(recipe: Recipe, given: Sheet, names: Names) -> Drawing {
 // A sheet for a class. Both sides' lists fit on its first page.
 pub fn make_numbered(recipe: Recipe, number: Int, given: Sheet, names: Names) -> Drawing {
   var drawing = Drawing(wording.numbered_caption(recipe, number, names), names)
-  drawing.name_line()
+  draw_name_line(edit drawing)
   draw_question(edit drawing, recipe.kind, given, lists_bottom: paper.bottom)
   drawing
+}
+
+// Draws a line for the reader's name, beside the title.
+fn draw_name_line(edit drawing: Drawing) {
+  drawing.text(520, 66, Font { size: 14, anchor: :end }, "Name:")
+  drawing.line((526, 68), (margin + content_width, 68), ink)
 }
 
 fn draw_question(edit drawing: Drawing, kind: Kind, given: Sheet, lists_bottom: Int?) {

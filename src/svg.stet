@@ -41,9 +41,9 @@ pub fn narrowed(mark: Html, x: Int, percent: Int) -> Html {
     """
 }
 
-pub fn moved(marks: [Html], across: Int, down: Int) -> Html {
+pub fn moved_down(marks: [Html], distance: Int) -> Html {
   """
-    <g transform="translate({across} {down})">{marks}</g>
+    <g transform="translate(0 {distance})">{marks}</g>
     """
 }
 
