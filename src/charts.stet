@@ -1,9 +1,10 @@
 // The parts that a sheet and its key have in common: the wish lists, and the line of couples.
 import ./dancers { Dancer, Side, side_of }
 import ./drawing { Drawing }
+import ./grid { Grid }
 import ./stick_figures
-import ./style { color_of, column_step, column_width, content_width, faint, ink, margin, rule }
-import ./svg { Font, Frame }
+import ./style { color_of, column_step, column_width, content_width, faint, ink, margin }
+import ./svg { Font }
 import ./wishes { Arrangement }
 import ./wording
 
@@ -25,26 +26,29 @@ pub fn printed_cell(dancer: Dancer?) -> Cell {
   Cell { dancer, look: if dancer is none { :blank } else { :plain } }
 }
 
-// Draws a wish list after its owner's name. The frame is that of the name, and sets each cell's
-// size. The names are `drop` below the middle.
+// The names in a row are `drop` below its middle.
+pub data RowStyle { height: Int, font_size: Int, drop: Int = 0 }
+
+// Draws a wish list after its owner's name.
 pub fn draw_list(
   edit drawing: Drawing,
-  frame: Frame,
-  size: Int,
+  grid: Grid,
+  top: Int,
+  row: RowStyle,
   owner: Dancer,
   cells: [Cell],
-  drop: Int = 0,
 ) {
-  baseline = frame.y + frame.height / 2 + size / 3 + drop
-  drawing.box(frame_at(frame, 0), color_of(side_of(owner)), "none")
+  size = row.font_size
+  baseline = top + row.height / 2 + size / 3 + row.drop
+  drawing.box(grid.box(0, top, row.height), color_of(side_of(owner)), "none")
   label = Font { size, color: "white", weight: "bold", anchor: :middle }
-  draw_name(edit drawing, frame, 0, baseline, label, owner)
+  grid.draw_name(edit drawing, 0, baseline, label, owner)
   for place, cell in cells {
-    box = frame_at(frame, place + 1)
+    box = grid.box(place + 1, top, row.height)
     drawing.box(box, cell.look.fill, cell.look.outline)
     dancer = cell.dancer else continue
     font = Font { size, color: cell.look.color, weight: cell.look.weight, anchor: :middle }
-    draw_name(edit drawing, frame, place + 1, baseline, font, dancer)
+    grid.draw_name(edit drawing, place + 1, baseline, font, dancer)
     right = box.x + box.width
     if cell.look.is_struck {
       drawing.line((box.x + 3, baseline + 2), (right - 3, baseline - size + 1), cell.look.color)
@@ -56,87 +60,61 @@ pub fn draw_list(
   }
 }
 
-// The box that's this many columns to the right of the first, with a little space around it.
-fn frame_at(first: Frame, column: Int) -> Frame {
-  Frame {
-    x: first.x + column * first.width + 1,
-    y: first.y + 1,
-    width: first.width - 2,
-    height: first.height - 2,
-  }
-}
+pub const plain_rows = RowStyle { height: 32, font_size: 14 }
 
-fn center_of(first: Frame, column: Int) -> Int { first.x + column * first.width + first.width / 2 }
-
-// Draws a name in the middle of a column, and clear of the edges of its box.
-fn draw_name(
-  edit drawing: Drawing,
-  first: Frame,
-  column: Int,
-  baseline: Int,
-  font: Font,
-  dancer: Dancer,
-) {
-  room = frame_at(first, column).width - 2
-  drawing.text_with_names(center_of(first, column), baseline, font, drawing.names.of(dancer), room)
-}
-
-const row_height = 32
-
-// In tables that have step numbers, the names are this much lower, so that any name clears them.
-const room_for_numbers = 5
+// For tables that have step numbers. The names are lower, so that any name clears its number.
+pub const numbered_rows = RowStyle { ..plain_rows, drop: 5 }
 
 // What a side's table takes up besides its rows.
 const above_rows = 47
 const below_rows = 6
 
-// Draws everyone's wish list. The two sides are next to each other if there's room. If they aren't,
-// and they have to end by `bottom`, their rows may be closer together, and no break parts them.
-pub fn draw_lists(edit drawing: Drawing, rows: [List<Cell>], bottom: Int? = none) {
-  if rows.size / 2 <= 6 {
-    top = drawing.y
-    draw_side(edit drawing, margin, column_width, row_height, :leaders, rows)
-    drawing.y = top
-    draw_side(edit drawing, margin + column_step, column_width, row_height, :followers, rows)
-  } else {
-    height = match bottom {
-      some(end) => min(row_height, (end - drawing.y - 2 * (above_rows + below_rows)) / rows.size)
-      none => row_height
-    }
+// With more couples, a cell in half the width would be under 50 wide, which is tight for a name.
+fn are_tables_abreast(couples: Int) -> Bool { couples <= 6 }
 
-    draw_side(edit drawing, margin, content_width, height, :leaders, rows)
-    if bottom is none { drawing.allow_break() }
-    draw_side(edit drawing, margin, content_width, height, :followers, rows)
+// Plain rows, but closer together if both tables wouldn't otherwise fit in this height.
+pub fn rows_to_fit(couples: Int, room: Int) -> RowStyle {
+  room_for_each = if are_tables_abreast(couples) { room } else { room / 2 }
+  tallest = (room_for_each - above_rows - below_rows) / couples
+  RowStyle { ..plain_rows, height: min(plain_rows.height, tallest) }
+}
+
+// Draws everyone's wish list, in a table for each side. The followers' is beside the leaders' if
+// there's room, and otherwise below it.
+pub fn draw_tables(edit drawing: Drawing, lists: [List<Cell>], row: RowStyle) {
+  if are_tables_abreast(lists.size / 2) {
+    top = drawing.y
+    draw_table(edit drawing, margin, column_width, row, :leaders, lists)
+    drawing.y = top
+    draw_table(edit drawing, margin + column_step, column_width, row, :followers, lists)
+  } else {
+    draw_table(edit drawing, margin, content_width, row, :leaders, lists)
+    drawing.allow_break()
+    draw_table(edit drawing, margin, content_width, row, :followers, lists)
   }
 }
 
-fn draw_side(
+fn draw_table(
   edit drawing: Drawing,
-  x: Int,
+  left: Int,
   width: Int,
-  height: Int,
+  row: RowStyle,
   side: Side,
-  rows: [List<Cell>],
+  lists: [List<Cell>],
 ) {
-  couples = rows.size / 2
-  frame = Frame { x, y: 0, width: width / (couples + 1), height }
-  drawing.text(
-    x,
-    drawing.y + 26,
-    Font { size: 16, color: color_of(side), weight: "bold" },
-    side.title,
-  )
+  couples = lists.size / 2
+  grid = Grid { left, cell_width: width / (couples + 1) }
+  title_font = Font { size: 16, color: color_of(side), weight: "bold" }
+  drawing.text(left, drawing.y + 26, title_font, side.title)
   for place in 0..couples {
     font = Font { size: 11, color: faint, anchor: :middle }
-    drawing.text(center_of(frame, place + 1), drawing.y + 42, font, wording.ordinal(place))
+    drawing.text(grid.center(place + 1), drawing.y + 42, font, wording.ordinal(place))
   }
 
   drawing.y += above_rows
-  has_numbers = rows.any(row => row.any(cell => cell.step is not none))
-  drop = if has_numbers { room_for_numbers } else { 0 }
-  for dancer in side.members(rows.size) {
-    draw_list(edit drawing, Frame { ..frame, y: drawing.y }, 14, dancer, rows[dancer], drop)
-    drawing.y += frame.height
+  for dancer in side.members(lists.size) {
+    draw_list(edit drawing, grid, drawing.y, row, dancer, lists[dancer])
+    drawing.y += row.height
   }
 
   drawing.y += below_rows
@@ -169,31 +147,4 @@ pub fn draw_couples(edit drawing: Drawing, count: Size, partners: Arrangement?) 
   }
 
   drawing.y += leaders.size.ceil_div(per_line) * 104
-}
-
-// Draws an empty square for each possible pair, for the reader to cross out.
-pub fn draw_scratch_grid(edit drawing: Drawing, count: Size) {
-  width = min(64, content_width / (count / 2 + 1))
-  frame = Frame {
-    x: margin + (content_width - width * (count / 2 + 1)) / 2,
-    y: 0,
-    width,
-    height: 34,
-  }
-
-  for column, follower in Side.followers.members(count) {
-    font = Font { size: 14, color: color_of(:followers), weight: "bold", anchor: :middle }
-    draw_name(edit drawing, frame, column + 1, drawing.y + 14, font, follower)
-  }
-
-  drawing.y += 21
-  for leader in Side.leaders.members(count) {
-    font = Font { size: 14, color: color_of(:leaders), weight: "bold", anchor: :middle }
-    draw_name(edit drawing, frame, 0, drawing.y + 22, font, leader)
-    for column in 1..=count / 2 {
-      drawing.box(frame_at(Frame { ..frame, y: drawing.y }, column), "white", rule)
-    }
-
-    drawing.y += frame.height
-  }
 }

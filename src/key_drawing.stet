@@ -1,14 +1,15 @@
 // Draws the key: the answer, and then a card for each step. A card has the reason, and the two
 // lists that it speaks of, as they stand at that step.
-import ./charts { Cell, Look }
+import ./charts { Cell, Look, RowStyle }
 import ./dancers { Dancer, everyone }
 import ./drawing { Drawing }
+import ./grid { Grid }
 import ./naming { Names }
 import ./pairs
 import ./puzzle { Puzzle, Recipe }
 import ./rankings
 import ./style { column_letters, column_step, column_width, margin, rule }
-import ./svg { Font, Frame }
+import ./svg { Font }
 import ./wording { Explanation }
 
 // A dancer's list on a card.
@@ -20,7 +21,8 @@ pub fn make(recipe: Recipe, made: Puzzle, names: Names) -> Drawing {
   drawing.heading("The couples")
   charts.draw_couples(edit drawing, count, made.partners())
   drawing.allow_break()
-  charts.draw_lists(edit drawing, everyone(count).map(owner => final_cells(made, owner)))
+  lists = everyone(count).map(owner => final_cells(made, owner))
+  charts.draw_tables(edit drawing, lists, charts.numbered_rows)
   drawing.allow_break()
   drawing.paragraph(wording.legend(recipe.kind))
   explanations = wording.explanations(made, names)
@@ -51,16 +53,11 @@ fn draw_card(
   drawing.text(x, y, Font { size: 14, weight: "bold" }, "{index + 1}. {explanation.verdict}")
   y += 7
   for excerpt in lists {
-    width = min(44, column_width / (excerpt.cells.size + 1))
-    size = min(11, width * 2 / 5 - 1)
-    charts.draw_list(
-      edit drawing,
-      Frame { x, y, width, height: 20 },
-      size,
-      excerpt.owner,
-      excerpt.cells,
-    )
-    y += 20
+    cell_width = min(44, column_width / (excerpt.cells.size + 1))
+    row = RowStyle { height: 20, font_size: min(11, cell_width * 2 / 5 - 1) }
+    grid = Grid { left: x, cell_width }
+    charts.draw_list(edit drawing, grid, y, row, excerpt.owner, excerpt.cells)
+    y += row.height
   }
 
   for line in wording.wrap(explanation.reason, column_letters) {

@@ -1,16 +1,19 @@
 // Draws the sheet that's handed to the reader.
-import ./charts
+import ./charts { RowStyle }
+import ./dancers { Side }
 import ./drawing { Drawing }
+import ./grid { Grid }
 import ./naming { Names }
 import ./paper
 import ./puzzle { Kind, Recipe, Sheet }
-import ./style { content_width, ink, margin }
+import ./style { color_of, content_width, ink, margin, rule }
 import ./svg { Font }
 import ./wording
 
 pub fn make(recipe: Recipe, given: Sheet, names: Names) -> Drawing {
   var drawing = Drawing(wording.caption(recipe, names), names)
-  draw_question(edit drawing, recipe.kind, given, lists_bottom: none)
+  draw_instructions(edit drawing, recipe.kind)
+  draw_question(edit drawing, given, charts.plain_rows)
   drawing
 }
 
@@ -18,7 +21,8 @@ pub fn make(recipe: Recipe, given: Sheet, names: Names) -> Drawing {
 pub fn make_numbered(recipe: Recipe, number: Int, given: Sheet, names: Names) -> Drawing {
   var drawing = Drawing(wording.numbered_caption(recipe, number, names), names)
   draw_name_line(edit drawing)
-  draw_question(edit drawing, recipe.kind, given, lists_bottom: paper.bottom)
+  draw_instructions(edit drawing, recipe.kind)
+  draw_question(edit drawing, given, charts.rows_to_fit(recipe.couples, paper.bottom - drawing.y))
   drawing
 }
 
@@ -28,17 +32,44 @@ fn draw_name_line(edit drawing: Drawing) {
   drawing.line((526, 68), (margin + content_width, 68), ink)
 }
 
-fn draw_question(edit drawing: Drawing, kind: Kind, given: Sheet, lists_bottom: Int?) {
+fn draw_instructions(edit drawing: Drawing, kind: Kind) {
   drawing.paragraph(wording.stability)
   drawing.paragraph(wording.task(kind))
-  charts.draw_lists(edit drawing, given.rows.map(row => row.map(charts.printed_cell)), lists_bottom)
+}
+
+fn draw_question(edit drawing: Drawing, given: Sheet, row: RowStyle) {
+  charts.draw_tables(edit drawing, given.rows.map(cells => cells.map(charts.printed_cell)), row)
   if given.partners is none {
     drawing.allow_break()
     drawing.heading("Cross out the pairs that can't last")
-    charts.draw_scratch_grid(edit drawing, given.rows.size)
+    draw_scratch_grid(edit drawing, given.rows.size)
   }
 
   drawing.allow_break()
   drawing.heading("The couples")
   charts.draw_couples(edit drawing, given.rows.size, given.partners)
+}
+
+const scratch_row_height = 34
+
+// Draws an empty square for each possible pair, for the reader to cross out.
+fn draw_scratch_grid(edit drawing: Drawing, count: Size) {
+  columns = count / 2 + 1
+  cell_width = min(64, content_width / columns)
+  grid = Grid { left: margin + (content_width - cell_width * columns) / 2, cell_width }
+  for index, follower in Side.followers.members(count) {
+    font = Font { size: 14, color: color_of(:followers), weight: "bold", anchor: :middle }
+    grid.draw_name(edit drawing, index + 1, drawing.y + 14, font, follower)
+  }
+
+  drawing.y += 21
+  for leader in Side.leaders.members(count) {
+    font = Font { size: 14, color: color_of(:leaders), weight: "bold", anchor: :middle }
+    grid.draw_name(edit drawing, 0, drawing.y + 22, font, leader)
+    for column in 1..columns {
+      drawing.box(grid.box(column, drawing.y, scratch_row_height), "white", rule)
+    }
+
+    drawing.y += scratch_row_height
+  }
 }
