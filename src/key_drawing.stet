@@ -1,6 +1,6 @@
 // Draws the key: the answer, and then a card for each step. A card has the reason, and the two
 // lists that it speaks of, as they stand at that step.
-import ./charts { Cell, Look, RowStyle }
+import ./couples_chart
 import ./dancers { Dancer, everyone }
 import ./drawing { Drawing }
 import ./grid { Grid }
@@ -10,6 +10,7 @@ import ./puzzle { Puzzle, Recipe }
 import ./rankings
 import ./style { column_letters, column_step, column_width, margin, rule }
 import ./svg { Font }
+import ./wish_charts { Cell, Look, RowStyle }
 import ./wording { Explanation }
 
 // A dancer's list on a card.
@@ -19,10 +20,10 @@ pub fn make(recipe: Recipe, made: Puzzle, names: Names) -> Drawing {
   var drawing = Drawing("Key · {wording.caption(recipe, names)}", names)
   count = made.wishes().count()
   drawing.heading("The couples")
-  charts.draw_couples(edit drawing, count, made.partners())
+  couples_chart.draw_couples(edit drawing, count, made.partners())
   drawing.allow_break()
   lists = everyone(count).map(owner => final_cells(made, owner))
-  charts.draw_tables(edit drawing, lists, charts.numbered_rows)
+  wish_charts.draw_tables(edit drawing, lists, wish_charts.numbered_rows)
   drawing.allow_break()
   drawing.paragraph(wording.legend(recipe.kind))
   explanations = wording.explanations(made, names)
@@ -56,7 +57,7 @@ fn draw_card(
     cell_width = min(44, column_width / (excerpt.cells.size + 1))
     row = RowStyle { height: 20, font_size: min(11, cell_width * 2 / 5 - 1) }
     grid = Grid { left: x, cell_width }
-    charts.draw_list(edit drawing, grid, y, row, excerpt.owner, excerpt.cells)
+    wish_charts.draw_list(edit drawing, grid, y, row, excerpt.owner, excerpt.cells)
     y += row.height
   }
 
@@ -123,7 +124,7 @@ fn blank_excerpts(solution: rankings.Solution, index: Size) -> List<Excerpt> {
 
 // A dancer's row, with what the first `done` steps have written in its blanks.
 fn penciled_cells(solution: rankings.Solution, done: Size, owner: Dancer) -> List<Cell> {
-  var cells = solution.clues.rows[owner].map(charts.printed_cell)
+  var cells = solution.clues.rows[owner].map(wish_charts.printed_cell)
   step = solution.steps[..done].find_where(earlier => earlier.dancer == owner) else return cells
   for place, dancer in solution.answer.lists[owner] {
     if cells[place].dancer is none { cells[place] = Cell { dancer, look: :penciled, step } }

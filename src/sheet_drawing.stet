@@ -1,5 +1,5 @@
 // Draws the sheet that's handed to the reader.
-import ./charts { RowStyle }
+import ./couples_chart
 import ./dancers { Side }
 import ./drawing { Drawing }
 import ./grid { Grid }
@@ -8,12 +8,13 @@ import ./paper
 import ./puzzle { Kind, Recipe, Sheet }
 import ./style { color_of, content_width, ink, margin, rule }
 import ./svg { Font }
+import ./wish_charts { RowStyle }
 import ./wording
 
 pub fn make(recipe: Recipe, given: Sheet, names: Names) -> Drawing {
   var drawing = Drawing(wording.caption(recipe, names), names)
   draw_instructions(edit drawing, recipe.kind)
-  draw_question(edit drawing, given, charts.plain_rows)
+  draw_question(edit drawing, given, wish_charts.plain_rows)
   drawing
 }
 
@@ -22,7 +23,11 @@ pub fn make_numbered(recipe: Recipe, number: Int, given: Sheet, names: Names) ->
   var drawing = Drawing(wording.numbered_caption(recipe, number, names), names)
   draw_name_line(edit drawing)
   draw_instructions(edit drawing, recipe.kind)
-  draw_question(edit drawing, given, charts.rows_to_fit(recipe.couples, paper.bottom - drawing.y))
+  draw_question(
+    edit drawing,
+    given,
+    wish_charts.rows_to_fit(recipe.couples, paper.bottom - drawing.y),
+  )
   drawing
 }
 
@@ -38,7 +43,11 @@ fn draw_instructions(edit drawing: Drawing, kind: Kind) {
 }
 
 fn draw_question(edit drawing: Drawing, given: Sheet, row: RowStyle) {
-  charts.draw_tables(edit drawing, given.rows.map(cells => cells.map(charts.printed_cell)), row)
+  wish_charts.draw_tables(
+    edit drawing,
+    given.rows.map(cells => cells.map(wish_charts.printed_cell)),
+    row,
+  )
   if given.partners is none {
     drawing.allow_break()
     drawing.heading("Cross out the pairs that can't last")
@@ -47,7 +56,7 @@ fn draw_question(edit drawing: Drawing, given: Sheet, row: RowStyle) {
 
   drawing.allow_break()
   drawing.heading("The couples")
-  charts.draw_couples(edit drawing, given.rows.size, given.partners)
+  couples_chart.draw_couples(edit drawing, given.rows.size, given.partners)
 }
 
 const scratch_row_height = 34

@@ -1,11 +1,9 @@
-// The parts that a sheet and its key have in common: the wish lists, and the line of couples.
+// Draws wish lists, for a sheet or a key: one alone, or everyone's in two tables.
 import ./dancers { Dancer, Side, side_of }
 import ./drawing { Drawing }
 import ./grid { Grid }
-import ./stick_figures
 import ./style { color_of, column_step, column_width, content_width, faint, ink, margin }
 import ./svg { Font }
-import ./wishes { Arrangement }
 import ./wording
 
 const red = "#c4261d"
@@ -118,33 +116,4 @@ fn draw_table(
   }
 
   drawing.y += below_rows
-}
-
-// Draws a couple for each leader. If the partners aren't given, there's a line to write each one
-// on.
-pub fn draw_couples(edit drawing: Drawing, count: Size, partners: Arrangement?) {
-  leaders = Side.leaders.members(count)
-  per_line = leaders.size.ceil_div(leaders.size.ceil_div(7))
-  width = content_width / per_line
-  reach = width / 2 - 4  // How far a couple's names may go from its middle.
-  for index, leader in leaders {
-    x = margin + index % per_line * width + width / 2
-    top = drawing.y + index / per_line * 104
-    stick_figures.draw_couple(edit drawing, x, top, index)
-    first_half = "{drawing.names.of(leader)} &"
-    drawing.text_with_names(x + 4, top + 90, Font { size: 14, anchor: :end }, first_half, reach + 4)
-    if partners is some(known) {
-      drawing.text_with_names(
-        x + 8,
-        top + 90,
-        Font { size: 14 },
-        drawing.names.of(known[leader]),
-        reach - 8,
-      )
-    } else {
-      drawing.line((x + 8, top + 92), (x + 50, top + 92), ink)
-    }
-  }
-
-  drawing.y += leaders.size.ceil_div(per_line) * 104
 }
