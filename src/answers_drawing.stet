@@ -1,5 +1,5 @@
 // Draws a class's marking list.
-import ./class_set { Assignment }
+import ./classes { Assignment }
 import ./drawing { Drawing }
 import ./naming { Names }
 import ./puzzle { Recipe }
@@ -37,14 +37,11 @@ pub fn make(first: Recipe, class: [Assignment], names: Names) -> Drawing {
   drawing
 }
 
-// A line ends only after a whole couple, or a whole list's names.
 fn entry_lines(assignment: Assignment, names: Names) -> List<Text> {
-  entry = assignment.marking_entry(names)
-
   // New names don't add a second line, or a class of 30 could need a second page.
-  if assignment.marking_entry(naming.usual).size <= entry_letters { return [entry] }
+  if wording.marking_entry(assignment, naming.usual).size <= entry_letters {
+    return [wording.marking_entry(assignment, names)]
+  }
 
-  separator = wording.answer_separator(assignment.recipe.kind)
-  parts = entry.replace("{separator} ", "{separator}\n")
-  wording.wrap_parts(parts.lines(), entry_letters)
+  wording.wrap_parts(wording.marking_entry_parts(assignment, names), entry_letters)
 }

@@ -1,6 +1,6 @@
 // The web pages that a teacher prints for a class.
 import ./answers_drawing
-import ./class_set { Assignment }
+import ./classes { Assignment }
 import ./key_drawing
 import ./naming { Names }
 import ./paper

@@ -1,14 +1,12 @@
 // Chooses the puzzles for a class, so that no two students have the same answer.
+import ./classes { Assignment }
 import ./dancers { Dancer }
-import ./naming { Names, usual }
+import ./naming { usual }
 import ./puzzle { Puzzle, Recipe }
 import ./wishes { stable }
 import ./wording
 
 pub type ClassSize = Int where 1 <= it <= 100
-
-// One student's puzzle, with the number on its sheet and the recipe that makes it.
-pub data Assignment { number: Int, recipe: Recipe, made: Puzzle }
 
 // Four couples pair off in only 24 ways. Every other kind and size has more answers than a class
 // has sheets.
@@ -77,9 +75,4 @@ pub fn lookalikes(class: [Assignment]) -> List<(Int, Int)> {
 
 fn next_seed(seed: Int) -> Int {
   if seed == Int.max_value() { 0 } else { seed + 1 }
-}
-
-// Its line in the marking list.
-pub fn Assignment.marking_entry(self, names: Names) -> Text {
-  "Sheet {@number} (seed {@recipe.seed}): {wording.answer(@made, names)}"
 }

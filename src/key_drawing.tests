@@ -11,7 +11,10 @@ fn sample(kind: Kind, level: Level) -> (Recipe, Puzzle) {
 test "the picture has every step in order, in the words of the printed key" {
   (recipe, made) = sample(each(Kind.all), each(Level.all))
   var rest = viewer.texts_in(make(recipe, made, usual).svg()).join(" ")
-  for couple in wording.couples(made.partners(), usual) { expect rest.contains(couple) }
+  for couple in wording.couples(made.partners(), usual).split_text(", ") {
+    expect rest.contains(couple)
+  }
+
   for index, explanation in wording.explanations(made, usual) {
     names = excerpts(made, index).flat_map(excerpt => {
       [excerpt.owner] + excerpt.cells.filter_map(cell => cell.dancer)

@@ -2,7 +2,8 @@
 import cli
 import io
 import ./class_files
-import ./class_set { Assignment, ClassSize }
+import ./class_set { ClassSize }
+import ./classes { Assignment }
 import ./invent { Couples, Level }
 import ./key_drawing
 import ./naming { Names }

@@ -1,5 +1,5 @@
 // A puzzle and its key as text for a terminal.
-import ./class_set { Assignment }
+import ./classes { Assignment }
 import ./dancers { Side }
 import ./naming { Names }
 import ./puzzle { Kind, Puzzle, Recipe, Sheet }
@@ -29,7 +29,7 @@ fn question(kind: Kind, given: Sheet, names: Names) -> Text {
     wording.wrap("{wording.stability} {wording.task(kind)}", line_width).join("\n"),
     tables(given.rows, names),
   ]
-  if given.partners is some(partners) { blocks.push("Couples: {couples(partners, names)}") }
+  if given.partners is some(partners) { blocks.push("Couples: {wording.couples(partners, names)}") }
   blocks.join("\n\n") + "\n"
 }
 
@@ -40,7 +40,7 @@ pub fn key(made: Puzzle, names: Names) -> Text {
   }
 
   answer = match made {
-    :pairs(solution) => "Answer: {couples(solution.answer, names)}"
+    :pairs(solution) => "Answer: {wording.couples(solution.answer, names)}"
     :rankings(solution) => "Answer:\n\n{tables(rankings.rows_of(solution.answer), names)}"
   }
 
@@ -48,11 +48,8 @@ pub fn key(made: Puzzle, names: Names) -> Text {
 }
 
 pub fn marking_list(class: [Assignment], names: Names) -> Text {
-  "Answers\n\n{class.map(assignment => assignment.marking_entry(names)).join("\n")}\n"
-}
-
-fn couples(partners: Arrangement, names: Names) -> Text {
-  wording.couples(partners, names).join(", ")
+  entries = class.map(assignment => wording.marking_entry(assignment, names))
+  "Answers\n\n{entries.join("\n")}\n"
 }
 
 fn tables(rows: [Row], names: Names) -> Text {

@@ -1,4 +1,5 @@
 // The words of a puzzle and its key, which are the same in text and in pictures.
+import ./classes { Assignment }
 import ./dancers { Side }
 import ./naming { Names }
 import ./pairs
@@ -51,29 +52,51 @@ pub table ordinal(place: Int) -> Text {
   else => "{place + 1}th"
 }
 
-pub fn couples(partners: Arrangement, names: Names) -> List<Text> {
-  Side.leaders.members(partners.size)
-    .map(leader => "{names.of(leader)} & {names.of(partners[leader])}")
-}
-
-pub table answer_separator(kind: Kind) -> Str {
-  :pairs    => ","
-  :rankings => ";"
+pub fn couples(partners: Arrangement, names: Names) -> Text {
+  couple_parts(partners, names).join(" ")
 }
 
 // What the reader has to find, on one line: the couples, or the names in each list's blanks.
-pub fn answer(made: Puzzle, names: Names) -> Text {
+pub fn answer(made: Puzzle, names: Names) -> Text { answer_parts(made, names).join(" ") }
+
+// A sheet's line in the marking list.
+pub fn marking_entry(assignment: Assignment, names: Names) -> Text {
+  marking_entry_parts(assignment, names).join(" ")
+}
+
+// The same, in parts that each have to stay on one line: a couple, or one list's names.
+pub fn marking_entry_parts(assignment: Assignment, names: Names) -> List<Text> {
+  var parts = answer_parts(assignment.made, names)
+  parts[0] = "Sheet {assignment.number} (seed {assignment.recipe.seed}): {parts[0]}"
+  parts
+}
+
+fn answer_parts(made: Puzzle, names: Names) -> List<Text> {
   match made {
-    :pairs(solution) => couples(solution.answer, names).join("{answer_separator(:pairs)} ")
-    :rankings(solution) => filled_blanks(solution, names).join("{answer_separator(:rankings)} ")
+    :pairs(solution) => couple_parts(solution.answer, names)
+    :rankings(solution) => blank_parts(solution, names)
   }
 }
 
-// Gives "Ben: Quin, Ned" for each list that has blanks.
-fn filled_blanks(solution: rankings.Solution, names: Names) -> List<Text> {
-  solution.missing().map(((owner, missing)) => {
+// Gives "Ada & Ned," for each couple.
+fn couple_parts(partners: Arrangement, names: Names) -> List<Text> {
+  leaders = Side.leaders.members(partners.size)
+  punctuated(leaders.map(leader => "{names.of(leader)} & {names.of(partners[leader])}"), ",")
+}
+
+// Gives "Ben: Quin, Ned;" for each list that has blanks.
+fn blank_parts(solution: rankings.Solution, names: Names) -> List<Text> {
+  lists = solution.missing().map(((owner, missing)) => {
     "{names.of(owner)}: {missing.map(dancer => names.of(dancer)).join(", ")}"
   })
+
+  punctuated(lists, ";")
+}
+
+// Ends each part but the last with the separator.
+fn punctuated(take parts: List<Text>, separator: Str) -> List<Text> {
+  for index in 1..parts.size { parts[index - 1].add(separator) }
+  parts
 }
 
 pub fn explanations(made: Puzzle, names: Names) -> List<Explanation> {
