@@ -1,8 +1,7 @@
 // Draws a class's marking list.
-import ./classes { Assignment }
+import ./classes { Assignment, Class }
 import ./drawing { Drawing }
 import ./naming { Names }
-import ./puzzle { Recipe }
 import ./style { content_width, margin }
 import ./svg { Font }
 import ./wording
@@ -14,8 +13,8 @@ const entry_letters = 92
 // How far in an entry's later lines begin.
 const indent = 12
 
-pub fn make(first: Recipe, class: [Assignment], names: Names) -> Drawing {
-  var drawing = Drawing(wording.class_caption(first, class.size, names), names)
+pub fn make(class: Class, names: Names) -> Drawing {
+  var drawing = Drawing(wording.class_caption(class, names), names)
   drawing.heading("Answers")
   for index, assignment in class {
     if index > 0 { drawing.allow_break() }

@@ -1,5 +1,5 @@
 // Chooses the puzzles for a class, so that no two students have the same answer.
-import ./classes { Assignment }
+import ./classes { Assignment, Class }
 import ./dancers { Dancer }
 import ./naming { usual }
 import ./puzzle { Puzzle, Recipe }
@@ -16,18 +16,18 @@ pub fn has_enough_answers(kind: puzzle.Kind, couples: Int, size: ClassSize) -> B
 
 // Tries each seed in turn from the first recipe's, and skips any whose answer is taken. It compares
 // them by the usual names, so that the seeds don't depend on what the dancers are called.
-pub fn make(first: Recipe, size: ClassSize) -> List<Assignment> uses nothing {
+pub fn make(first: Recipe, size: ClassSize) -> Class uses nothing {
   require has_enough_answers(first.kind, first.couples, size)
-  claim result.size == size and result[0].recipe == first
+  claim result.size == size and classes.first_recipe(result) == first
 
-  // Each sheet has the class's kind, level and size, and the puzzle that its own seed makes.
-  claim every index, sheet in result {
-    sheet.number == index + 1
-      and sheet.recipe == Recipe { ..first, seed: sheet.recipe.seed }
-      and sheet.made == puzzle.make(sheet.recipe)
+  // Each assignment has the class's kind, level and size, and the puzzle that its own seed makes.
+  claim every index, assignment in result {
+    assignment.number == index + 1
+      and assignment.recipe == Recipe { ..first, seed: assignment.recipe.seed }
+      and assignment.made == puzzle.make(assignment.recipe)
   }
 
-  // No two sheets have the same answer in the marking list.
+  // No two assignments have the same answer in the marking list.
   claim every i in 0..result.size, j in 0..i {
     wording.answer(result[i].made, usual) != wording.answer(result[j].made, usual)
   }
@@ -61,13 +61,13 @@ pub proof fn copying_never_works(mine: Puzzle, theirs: Puzzle) {
 // Rankings sheets with different answers can still have the same names in their blanks, from the
 // top down. For each that repeats an earlier one, this gives the first such sheet's number, and
 // its own.
-pub fn lookalikes(class: [Assignment]) -> List<(Int, Int)> {
+pub fn lookalikes(class: Class) -> List<(Int, Int)> {
   var first_with = Map<List<Dancer>, Int>(), found = List<(Int, Int)>()
-  for sheet in class {
-    :rankings(solution) = sheet.made else continue
+  for assignment in class {
+    :rankings(solution) = assignment.made else continue
     in_blanks = solution.missing().flat_map(((_, missing)) => missing)
-    first = first_with.get_or_insert(in_blanks, sheet.number)
-    if first != sheet.number { found.push((first, sheet.number)) }
+    first = first_with.get_or_insert(in_blanks, assignment.number)
+    if first != assignment.number { found.push((first, assignment.number)) }
   }
 
   found

@@ -3,7 +3,7 @@ import cli
 import io
 import ./class_files
 import ./class_set { ClassSize }
-import ./classes { Assignment }
+import ./classes { Class }
 import ./invent { Couples, Level }
 import ./key_drawing
 import ./naming { Names }
@@ -60,7 +60,7 @@ fn run_class(options: Options, first: Recipe, size: ClassSize, names: Names) {
     io.print_error("Sheets {earlier} and {later} have the same names in their blanks")
   }
 
-  if options.out is some(folder) { save_class(folder.path(), first, class, names) }
+  if options.out is some(folder) { save_class(folder.path(), class, names) }
   io.write_stdout(plain_text.class_sheets(class, names))
   if options.key { io.write_stdout("\n{plain_text.marking_list(class, names)}") }
 }
@@ -79,11 +79,11 @@ fn stem_for(recipe: Recipe, names: Names, details: Str = "") -> Text {
   "{recipe.kind.name}-{recipe.level.name}-{recipe.couples}-seed{recipe.seed}{details}{ending}"
 }
 
-fn save_class(folder: Path, first: Recipe, class: [Assignment], names: Names) {
-  subfolder = stem_for(first, names, "-class{class.size}")
+fn save_class(folder: Path, class: Class, names: Names) {
+  subfolder = stem_for(classes.first_recipe(class), names, "-class{class.size}")
   files = [
     File { name: "sheets.html", contents: class_files.sheets(class, names) },
-    File { name: "answers.html", contents: class_files.answers(first, class, names) },
+    File { name: "answers.html", contents: class_files.answers(class, names) },
     File { name: "keys.html", contents: class_files.keys(class, names) },
   ]
   save_together("{folder}/{subfolder}", files, name => io.print_error("Saved {subfolder}/{name}"))

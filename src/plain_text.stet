@@ -1,5 +1,5 @@
 // A puzzle and its key as text for a terminal.
-import ./classes { Assignment }
+import ./classes { Assignment, Class }
 import ./dancers { Side }
 import ./naming { Names }
 import ./puzzle { Kind, Puzzle, Recipe, Sheet }
@@ -13,7 +13,7 @@ pub fn sheet(recipe: Recipe, given: Sheet, names: Names) -> Text {
   "{wording.title} ({wording.caption(recipe, names)})\n\n{question(recipe.kind, given, names)}"
 }
 
-pub fn class_sheets(class: [Assignment], names: Names) -> Text {
+pub fn class_sheets(class: Class, names: Names) -> Text {
   sheets = class.map(assignment => {
     Assignment { number, recipe, made } = assignment
     heading = "{wording.title} ({wording.numbered_caption(recipe, number, names)})"
@@ -47,7 +47,7 @@ pub fn key(made: Puzzle, names: Names) -> Text {
   "Key\n\n{steps}\n{answer}\n"
 }
 
-pub fn marking_list(class: [Assignment], names: Names) -> Text {
+pub fn marking_list(class: Class, names: Names) -> Text {
   entries = class.map(assignment => wording.marking_entry(assignment, names))
   "Answers\n\n{entries.join("\n")}\n"
 }

@@ -1,5 +1,5 @@
 // The words of a puzzle and its key, which are the same in text and in pictures.
-import ./classes { Assignment }
+import ./classes { Assignment, Class }
 import ./dancers { Side }
 import ./naming { Names }
 import ./pairs
@@ -34,8 +34,9 @@ pub fn numbered_caption(recipe: Recipe, number: Int, names: Names) -> Text {
   caption_with(recipe, "sheet {number}", names)
 }
 
-pub fn class_caption(first: Recipe, size: Int, names: Names) -> Text {
-  caption_with(first, "seed {first.seed}, class of {size}", names)
+pub fn class_caption(class: Class, names: Names) -> Text {
+  first = classes.first_recipe(class)
+  caption_with(first, "seed {first.seed}, class of {class.size}", names)
 }
 
 // It says that there are new names, but not which, since that would show the old ones.
