@@ -4,6 +4,7 @@ import io
 import ./class_files
 import ./class_set { ClassSize }
 import ./classes { Class }
+import ./file_names
 import ./invent { Couples, Level }
 import ./key_drawing
 import ./naming { Names }
@@ -72,28 +73,22 @@ fn run_single(options: Options, recipe: Recipe, names: Names) {
   if options.key { io.write_stdout("\n{plain_text.key(made, names)}") }
 }
 
-// The files are named for the recipe, so that one puzzle never replaces another, and one with the
-// usual names never replaces one with new names.
-fn stem_for(recipe: Recipe, names: Names, details: Str = "") -> Text {
-  ending = if names.has_new_one() { "-renamed" } else { "" }
-  "{recipe.kind.name}-{recipe.level.name}-{recipe.couples}-seed{recipe.seed}{details}{ending}"
-}
-
 fn save_class(folder: Path, class: Class, names: Names) {
-  subfolder = stem_for(classes.first_recipe(class), names, "-class{class.size}")
+  subfolder = file_names.class_folder(class, names)
   files = [
-    File { name: "sheets.html", contents: class_files.sheets(class, names) },
-    File { name: "answers.html", contents: class_files.answers(class, names) },
-    File { name: "keys.html", contents: class_files.keys(class, names) },
+    File { name: file_names.sheets, contents: class_files.sheets(class, names) },
+    File { name: file_names.answers, contents: class_files.answers(class, names) },
+    File { name: file_names.keys, contents: class_files.keys(class, names) },
   ]
   save_together("{folder}/{subfolder}", files, name => io.print_error("Saved {subfolder}/{name}"))
 }
 
 fn save_pictures(folder: Path, recipe: Recipe, made: Puzzle, names: Names) {
-  stem = stem_for(recipe, names)
+  sheet = sheet_drawing.make(recipe, made.sheet(), names)
+  key = key_drawing.make(recipe, made, names)
   files = [
-    File { name: "{stem}.svg", contents: sheet_drawing.make(recipe, made.sheet(), names).svg() },
-    File { name: "{stem}-key.svg", contents: key_drawing.make(recipe, made, names).svg() },
+    File { name: file_names.sheet(recipe, names), contents: sheet.svg() },
+    File { name: file_names.key(recipe, names), contents: key.svg() },
   ]
   save_together(folder, files, name => io.print_error("Saved {name}"))
 }
