@@ -55,10 +55,10 @@ fn draw_card(
   y += 7
   for excerpt in lists {
     cell_width = min(44, column_width / (excerpt.cells.size + 1))
-    row = RowStyle { height: 20, font_size: min(11, cell_width * 2 / 5 - 1) }
+    row_style = RowStyle { height: 20, font_size: min(11, cell_width * 2 / 5 - 1) }
     grid = Grid { left: x, cell_width }
-    wish_charts.draw_list(edit drawing, grid, y, row, excerpt.owner, excerpt.cells)
-    y += row.height
+    wish_charts.draw_list(edit drawing, grid, y, row_style, excerpt.owner, excerpt.cells)
+    y += row_style.height
   }
 
   for line in wording.wrap(explanation.reason, column_letters) {

@@ -33,8 +33,8 @@ pub fn entries_ending(rest: Str) -> Text {
 }
 
 fn changes_in(entries: Str) -> Map<Text, Text> {
-  pairs = entries.split(',').map(entry => entry.split('=').list())
-  Map.of(pairs, words => (Text(words[0]), Text(words[1])))
+  halves = entries.split(',').map(entry => entry.split('=').list())
+  Map.of(halves, words => (Text(words[0]), Text(words[1])))
 }
 
 // Changes whole words, all at once.

@@ -23,11 +23,8 @@ pub fn make_numbered(recipe: Recipe, number: Int, given: Sheet, names: Names) ->
   var drawing = Drawing(wording.numbered_caption(recipe, number, names), names)
   draw_name_line(edit drawing)
   draw_instructions(edit drawing, recipe.kind)
-  draw_question(
-    edit drawing,
-    given,
-    wish_charts.rows_to_fit(recipe.couples, paper.bottom - drawing.y),
-  )
+  row_style = wish_charts.rows_to_fit(recipe.couples, paper.bottom - drawing.y)
+  draw_question(edit drawing, given, row_style)
   drawing
 }
 
@@ -42,12 +39,9 @@ fn draw_instructions(edit drawing: Drawing, kind: Kind) {
   drawing.paragraph(wording.task(kind))
 }
 
-fn draw_question(edit drawing: Drawing, given: Sheet, row: RowStyle) {
-  wish_charts.draw_tables(
-    edit drawing,
-    given.rows.map(cells => cells.map(wish_charts.printed_cell)),
-    row,
-  )
+fn draw_question(edit drawing: Drawing, given: Sheet, row_style: RowStyle) {
+  lists = given.rows.map(row => row.map(wish_charts.printed_cell))
+  wish_charts.draw_tables(edit drawing, lists, row_style)
   if given.partners is none {
     drawing.allow_break()
     drawing.heading("Cross out the pairs that can't last")

@@ -32,17 +32,17 @@ pub fn draw_list(
   edit drawing: Drawing,
   grid: Grid,
   top: Int,
-  row: RowStyle,
+  row_style: RowStyle,
   owner: Dancer,
   cells: [Cell],
 ) {
-  size = row.font_size
-  baseline = top + row.height / 2 + size / 3 + row.drop
-  drawing.box(grid.box(0, top, row.height), color_of(side_of(owner)), "none")
+  size = row_style.font_size
+  baseline = top + row_style.height / 2 + size / 3 + row_style.drop
+  drawing.box(grid.box(0, top, row_style.height), color_of(side_of(owner)), "none")
   label = Font { size, color: "white", weight: "bold", anchor: :middle }
   grid.draw_name(edit drawing, 0, baseline, label, owner)
   for place, cell in cells {
-    box = grid.box(place + 1, top, row.height)
+    box = grid.box(place + 1, top, row_style.height)
     drawing.box(box, cell.look.fill, cell.look.outline)
     dancer = cell.dancer else continue
     font = Font { size, color: cell.look.color, weight: cell.look.weight, anchor: :middle }
@@ -79,16 +79,16 @@ pub fn rows_to_fit(couples: Int, room: Int) -> RowStyle {
 
 // Draws everyone's wish list, in a table for each side. The followers' is beside the leaders' if
 // there's room, and otherwise below it.
-pub fn draw_tables(edit drawing: Drawing, lists: [List<Cell>], row: RowStyle) {
+pub fn draw_tables(edit drawing: Drawing, lists: [List<Cell>], row_style: RowStyle) {
   if are_tables_abreast(lists.size / 2) {
     top = drawing.y
-    draw_table(edit drawing, margin, column_width, row, :leaders, lists)
+    draw_table(edit drawing, margin, column_width, row_style, :leaders, lists)
     drawing.y = top
-    draw_table(edit drawing, margin + column_step, column_width, row, :followers, lists)
+    draw_table(edit drawing, margin + column_step, column_width, row_style, :followers, lists)
   } else {
-    draw_table(edit drawing, margin, content_width, row, :leaders, lists)
+    draw_table(edit drawing, margin, content_width, row_style, :leaders, lists)
     drawing.allow_break()
-    draw_table(edit drawing, margin, content_width, row, :followers, lists)
+    draw_table(edit drawing, margin, content_width, row_style, :followers, lists)
   }
 }
 
@@ -96,7 +96,7 @@ fn draw_table(
   edit drawing: Drawing,
   left: Int,
   width: Int,
-  row: RowStyle,
+  row_style: RowStyle,
   side: Side,
   lists: [List<Cell>],
 ) {
@@ -111,8 +111,8 @@ fn draw_table(
 
   drawing.y += above_rows
   for dancer in side.members(lists.size) {
-    draw_list(edit drawing, grid, drawing.y, row, dancer, lists[dancer])
-    drawing.y += row.height
+    draw_list(edit drawing, grid, drawing.y, row_style, dancer, lists[dancer])
+    drawing.y += row_style.height
   }
 
   drawing.y += below_rows
