@@ -18,7 +18,7 @@ pub fn has_enough_answers(kind: puzzle.Kind, couples: Int, size: ClassSize) -> B
 // them by the usual names, so that the seeds don't depend on what the dancers are called.
 pub fn make(first: Recipe, size: ClassSize) -> Class uses nothing {
   require has_enough_answers(first.kind, first.couples, size)
-  claim result.size == size and classes.first_recipe(result) == first
+  claim result.size == size and result[0].recipe == first
 
   // Each assignment has the class's kind, level and size, and the puzzle that its own seed makes.
   claim every index, assignment in result {
